@@ -1,0 +1,33 @@
+// What the follower remembers from one run to the next.
+import crc
+
+// Tells files apart, whatever they're named. An inode is often reused at once, so this has the time
+// of birth too, in nanoseconds, if the disk keeps one. It leaves the device out, since a remount
+// can renumber that.
+pub data FileId { inode: Int, born: Int? }
+
+// Stands for all of the first `size` bytes of a file, so a shared banner can't fool it.
+pub data Fingerprint { size: Size = 0, checksum: u64 = 0 }
+
+pub fn Fingerprint.add(edit self, bytes: [u8]) {
+  @size += bytes.size
+  @checksum = crc.crc64(@checksum, bytes)
+}
+
+// What a turbine wrote between two rotations.
+pub data Generation {
+  number: Int,
+  file: FileId,
+  // The file's latest name, which is only for messages.
+  name: Text,
+  // The part that's in the archive.
+  archived: Fingerprint = Fingerprint {},
+  // Its size when it was finished. After that, its file can go without leaving a gap.
+  final_size: Size? = none,
+}
+
+// One turbine's logs, oldest first.
+pub data History { logs: List<Generation> = [], last_number: Int = 0 }
+
+// Each turbine's history, by the name of its folder.
+pub type Place = Map<Text, History>
