@@ -1,0 +1,61 @@
+// What names and times say about the files in a turbine's folder. A name is a path below the
+// folder.
+import system { FileTime }
+
+const extension = ".log"
+
+pub fn base_name(name: Str) -> Str {
+  (_, last) = name.cut_last('/')
+  last else name
+}
+
+pub fn is_hidden(name: Str) -> Bool {
+  name.split('/').any(part => part.starts_with(".") or part == "lost+found")
+}
+
+pub fn is_log(name: Str) -> Bool { base_name(name).contains(extension) and not is_hidden(name) }
+
+// Whether a controller would write to this name, as opposed to rotating a log to it. wt-7.log is
+// such a name, unless there's a wt.log among the `others`.
+pub fn is_live(name: Str, others: [Text]) -> Bool {
+  name.ends_with(extension)
+    and not name.contains("/")
+    and not others.any(other => is_stamped(name, other))
+}
+
+fn is_stamped(name: Str, original: Str) -> Bool {
+  stem = original.strip_suffix(extension) else return false
+  stamp = name.strip_prefix(stem) else return false
+  name != original and stamp.get(0) is some('.' | '-' | '_')
+}
+
+// The evidence of when a file had its turn as the log.
+pub data Age { name: Str, is_live: Bool, modified: FileTime, born: Int? }
+
+// The live log comes last. Among the others, each clue can mislead: a late writer touches an old
+// file, compression gives it a new birth, and some controllers count upward. So any two clues
+// outvote the third.
+pub fn is_older(a: Age, b: Age) -> Bool {
+  if a.is_live != b.is_live { return b.is_live }
+  by_birth = if a.born is some(first) and b.born is some(second) { vote(first, second) } else { 0 }
+  4 * vote(a.modified, b.modified) + 3 * vote_by_name(a.name, b.name) + 2 * by_birth > 0
+}
+
+type Vote = Int where -1 <= it <= 1
+
+fn vote<T: Ordered>(a: T, b: T) -> Vote {
+  if a < b { 1 } else if b < a { -1 } else { 0 }
+}
+
+// A higher counter is older, as logrotate has it, and so is an earlier date.
+fn vote_by_name(a: Str, b: Str) -> Vote {
+  if counter(a) is some(first) and counter(b) is some(second) { return vote(second, first) }
+  vote(a, b)
+}
+
+// Returns the 3 of wt.log.3, wt.3.log or wt.log.3.gz. A longer number, or several, make a date.
+pub fn counter(name: Str) -> Int? {
+  (_, some(suffixes)) = base_name(name).cut('.') else return none
+  [number] = suffixes.split('.').filter_map(part => part.to_u64()) else return none
+  if number < 10_000 { Int(number) } else { none }
+}

@@ -1,0 +1,46 @@
+test is_log {
+  "wt.log"            => true
+  "old/wt.log.2.gz"   => true
+  "wt.pid"            => false
+  ".wt.log.swp"       => false
+  "all.logs/notes"    => false
+  "lost+found/wt.log" => false
+}
+
+test "a rotated name isn't live, wherever its stamp is" {
+  all: List<Text> = ["wt.log", "wt.log.1", "wt.1.log", "wt-20270106.log", "old/wt.log"]
+  expect all.filter(name => is_live(name, all)) == ["wt.log"]
+  expect is_live("wt-7.log", ["wt-7.log", "wt-7.log.1"])
+}
+
+test counter {
+  "wt.log.3"          => 3
+  "7.12.log"          => 12
+  "old/wt.log.3.gz"   => 3
+  "7.log"             => none
+  "wt.log.20270106"   => none
+  "wt.log.2027.01.06" => none
+}
+
+fn rotated(name: Str, modified: Int, born: Int?) -> Age {
+  Age { name, is_live: false, modified: FileTime.from_seconds(modified), born }
+}
+
+fn expect_order(older: Age, newer: Age) {
+  expect is_older(older, newer) and not is_older(newer, older)
+}
+
+test "one misleading clue doesn't change the order" {
+  expect_order(rotated("wt.log.2", 9, 1), rotated("wt.log.1", 5, 2))  // A late writer.
+  expect_order(rotated("wt.log.2.gz", 1, 9), rotated("wt.log.1", 5, 2))
+  expect_order(rotated("wt.log.1", 1, none), rotated("wt.log.2", 5, none))
+}
+
+test "names decide when the times are equal" {
+  expect_order(rotated("wt.log.10", 1, 1), rotated("wt.log.9", 1, 1))
+  expect_order(rotated("wt.log-20270105", 1, 1), rotated("wt.log-20270106", 1, 1))
+}
+
+test "the live log is last, whatever the clock did" {
+  expect_order(rotated("wt.log.1", 9, 9), Age { ..rotated("wt.log", 1, 1), is_live: true })
+}
