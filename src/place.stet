@@ -9,6 +9,10 @@ pub data FileId { inode: Int, born: Int? }
 // Stands for all of the first `size` bytes of a file, so a shared banner can't fool it.
 pub data Fingerprint { size: Size = 0, checksum: u64 = 0 }
 
+pub fn Fingerprint.of(bytes: [u8]) -> Fingerprint {
+  Fingerprint { size: bytes.size, checksum: crc.crc64(0, bytes) }
+}
+
 pub fn Fingerprint.add(edit self, bytes: [u8]) {
   @size += bytes.size
   @checksum = crc.crc64(@checksum, bytes)

@@ -1,0 +1,62 @@
+// A consistent view of one turbine's folder, which a controller may be rotating at any moment.
+//
+// A caller looks, works on the files, and then confirms that no rotation came in between. If one
+// did, some call fails with `changed`, and the caller throws its work away and looks again.
+import io
+import ./log_file { LogFile }
+import ./names
+
+// `files` is oldest first, and includes deleted ones that are still open.
+pub type Folder { path: Path, pub files: List<LogFile> = [], listing: List<io.WalkEntry> = [] }
+
+pub fn Folder.new(path: Path) -> Folder { Folder { path } }
+
+pub fn Folder.look(edit self) {
+  @listing = list_logs(@path)
+  all_names = @listing.map(entry => entry.name)
+  for edit file in @files {
+    if not @listing.any(entry => file.is_same(entry.stat)) { file.mark_deleted() }
+  }
+
+  @files.retain(file => file.is_open() or not file.is_deleted)
+
+  // Live names come last, so that a file with two names goes by its live one.
+  for entry in @listing.sorted_by(entry => names.is_live(entry.name, all_names)) {
+    is_live = names.is_live(entry.name, all_names)
+    if edit @files.first_where(file => file.is_same(entry.stat)) is some(known) {
+      known.found_at(entry, is_live)
+    } else {
+      @files.push(LogFile.open(entry, is_live))
+    }
+  }
+
+  // Newest first. A writer finishes one log before it starts the next, so every line in the view
+  // then has all the earlier ones with it.
+  @sort()
+  for at in reverse 0..@files.size { @files[at].refresh() }
+  @sort()
+}
+
+fn Folder.sort(edit self) { @files.sort_with((a, b) => names.is_older(a.age(), b.age())) }
+
+// Fails with `changed` if a file was created, renamed, deleted or truncated since the look.
+pub fn Folder.confirm(self) {
+  is_unchanged = identities(list_logs(@path)) == identities(@listing)
+  if not (is_unchanged and @files.all(file => file.is_intact())) { fail io.error(@path, :changed) }
+}
+
+fn identities(listing: [io.WalkEntry]) -> List<(Text, Int)> {
+  listing.map(entry => (entry.name, entry.stat.inode))
+}
+
+// A folder that has gone has no logs, though the deleted ones may still have lines to read.
+fn list_logs(path: Path) -> List<io.WalkEntry> {
+  entries = io.walk(
+    path,
+    below => not names.is_hidden(below),
+  ) catch io.Error { reason: :missing, .. } {
+    return []
+  }
+
+  entries.filter(entry => entry.stat.kind is :file and names.is_log(entry.name))
+}

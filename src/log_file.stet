@@ -1,0 +1,149 @@
+// One file in a turbine's folder, as it was when the follower last looked.
+import io
+import system { FileTime }
+import ./names
+import ./place { FileId, Fingerprint }
+
+// How much is read at a time.
+pub const chunk_size = 256 << 10
+
+const witness_size = 16 << 10
+const max_remembered = 64
+
+pub type LogFile {
+  pub readonly name: Text,
+  pub readonly is_live: Bool,
+  pub readonly is_deleted: Bool = false,
+  pub readonly id: FileId,
+  // Nothing past this is read until the next look.
+  pub readonly size: Size = 0,
+  // When the follower last saw it written to, renamed or deleted.
+  changed_at: MonotonicTime,
+  path: Path,
+  stat: io.Stat,
+  // An open file can still be read after it's deleted.
+  handle: io.File?,
+  // Stands for its last bytes. If they change, it was truncated, even if it has since grown back.
+  witness: Fingerprint = Fingerprint {},
+  // Fingerprints of its prefixes, which hold until it's truncated.
+  remembered: List<Fingerprint> = [],
+}
+
+// Fails with `changed` unless the name still leads to the file that was `listed`.
+pub fn LogFile.open(listed: io.WalkEntry, is_live: Bool) -> LogFile {
+  handle = open_same(listed.path, listed.stat)
+  born = match FileInfo.id_of(handle.handle) {
+    :ok(identity) => identity.created
+    :unsupported => none
+    :failed(reason) => fail handle.error(reason)
+  }
+
+  LogFile {
+    name: listed.name,
+    is_live,
+    id: FileId { inode: listed.stat.inode, born },
+    changed_at: Clock.monotonic(),
+    path: listed.path,
+    stat: io.Stat { ..listed.stat, size: 0 },  // So `refresh` takes all of its bytes for new.
+    handle,
+  }
+}
+
+fn open_same(path: Path, expected: io.Stat) -> io.File {
+  handle = io.open(path) catch io.Error { reason: :missing, .. } { fail io.error(path, :changed) }
+  if not handle.stat().is_same_file(expected) { fail handle.error(:changed) }
+  handle
+}
+
+// Once a file is closed, another can get its inode, so then any difference makes it a new one.
+pub fn LogFile.is_same(self, listed: io.Stat) -> Bool {
+  if @handle is none { @stat == listed } else { @stat.is_same_file(listed) }
+}
+
+pub fn LogFile.found_at(edit self, listed: io.WalkEntry, is_live: Bool) {
+  if listed.name != @name { @changed_at = Clock.monotonic() }
+  (@name, @path, @is_live, @is_deleted) = (listed.name, listed.path, is_live, false)
+}
+
+pub fn LogFile.mark_deleted(edit self) {
+  if not @is_deleted { @changed_at = Clock.monotonic() }
+  @is_deleted = true
+}
+
+pub fn LogFile.is_open(self) -> Bool { @handle is not none }
+
+// The file is opened again if it has to be read.
+pub fn LogFile.close(edit self) { @handle = none }
+
+// Takes in what has been written since the last look.
+pub fn LogFile.refresh(edit self) {
+  stat = @handle?.stat() else return
+  if stat.size > @stat.size {
+    if not @is_intact() { @forget_contents() }
+  } else if stat != @stat or not @is_intact() {
+    @forget_contents()
+  } else {
+    return
+  }
+
+  count = min(stat.size, witness_size)
+  @witness = Fingerprint.of(@read_stored(stat.size - count, count))
+  (@stat, @size, @changed_at) = (stat, stat.size, Clock.monotonic())
+}
+
+// Whether the file has only been appended to since the last look.
+pub fn LogFile.is_intact(self) -> Bool {
+  handle = @handle else return true
+  tail = handle.read_exact(@stat.size - @witness.size, @witness.size) else return false
+  Fingerprint.of(tail) == @witness
+}
+
+// Makes the next fingerprint read every byte again.
+pub fn LogFile.forget_contents(edit self) { @remembered.clear() }
+
+pub fn LogFile.is_quiet(self, linger: Duration) -> Bool {
+  Clock.monotonic() - @changed_at >= linger
+}
+
+// Returns none if Linux won't say, as for another user's file, or one that has no name.
+pub fn LogFile.has_writer(self) -> Bool? {
+  if @is_deleted { none } else { io.is_open_for_writing(@path) }
+}
+
+pub fn LogFile.age(self) -> names.Age {
+  is_live = @is_live and not @is_deleted
+  names.Age { name: @name, is_live, modified: @stat.modified, born: @id.born }
+}
+
+// Returns the bytes from `at` toward `end`, a chunk at most.
+pub fn LogFile.read(edit self, at: Size, end: Size) -> List<u8> {
+  require at <= end <= @size
+
+  @read_stored(at, min(end - at, chunk_size))
+}
+
+fn LogFile.read_stored(edit self, at: Size, count: Size) -> List<u8> {
+  if @handle is none { @handle = open_same(@path, @stat) }
+  @handle?.read_exact(at, count) else fail io.error(@path, :changed)
+}
+
+// Returns the fingerprint of the first `size` bytes.
+pub fn LogFile.fingerprint(edit self, size: Size) -> Fingerprint {
+  require size <= @size
+
+  shorter = @remembered.filter(known => known.size <= size)
+  var prefix = copy shorter.max_by(known => known.size) else Fingerprint {}
+  while prefix.size < size { prefix.add(@read(prefix.size, size)) }
+  @remember(prefix)
+  prefix
+}
+
+pub fn LogFile.remember(edit self, prefix: Fingerprint) {
+  @remembered.retain(known => known != prefix)
+  @remembered.push(prefix)
+  if @remembered.size > max_remembered { _ = @remembered.remove(0) }
+}
+
+pub fn LogFile.starts_with(edit self, prefix: Fingerprint) -> Bool {
+  prefix.size <= @size and @fingerprint(prefix.size) == prefix
+}
