@@ -1,5 +1,22 @@
 // Plays turbine T1's controller, on whichever disk the test has.
 import io
+import system
+import tasks
+import unix
+
+// The fake disk keeps no times of birth, so this reports the ones that `append` notes.
+pub data Births { are_kept: Bool = true }
+
+pub Births is FileInfo {
+  fn id_of(self, file: system.OpenFile) -> FileInfo.id_of {
+    :ok(born) = FileInfo.get_attribute(file, "user.born") else return :unsupported
+    :ok(unix.FileIdentity { mount: 1, created: if @are_kept { born.to_int() } else { none } })
+  }
+
+  forward stat, stat_of, open_parent, read_folder, read_names, read_link_in, disk_space
+  forward get_attribute, read_attributes, check_access, has_writer_in, real_path_of
+  forward take_cause, forget_causes, are_new_files_private
+}
 
 pub fn path(name: Str) -> Path {
   folder: Path = "farm/T1"
@@ -8,7 +25,13 @@ pub fn path(name: Str) -> Path {
 
 pub fn append(name: Str, contents: [u8]) {
   io.make_folders("farm/T1")
+  is_new = not io.exists(path(name))
   file = io.open_to_write(path(name))
+  if is_new {
+    _ = tasks.sleep(1ms)
+    expect FileControl.set_attribute(file.handle, "user.born", "{Clock.now().ms()}") is :done
+  }
+
   file.add(contents)
   file.sync()
 }
@@ -21,4 +44,16 @@ pub fn truncate(name: Str) {
   file = io.open_to_write(path(name))
   file.resize(0)
   file.sync()
+}
+
+// Shows each record in a word: a line's text, a fragment's with … after it, or a gap's reason.
+pub fn summarize(archive: [u8]) -> Text {
+  words = archive.utf8_lossy().lines().map(record => match record.split('\t').list() {
+    [_, _, "line", text] => "{text}"
+    [_, _, "fragment", text] => "{text}…"
+    [_, _, "gap", text] => "<{text.cut(':').0}>"
+    else => panic("malformed record: {record}")
+  })
+
+  words.join(" ")
 }

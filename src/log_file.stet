@@ -2,12 +2,12 @@
 import io
 import system { FileTime }
 import ./names
-import ./place { FileId, Fingerprint }
+import ./place { FileId, Fingerprint, Tail }
 
 // How much is read at a time.
-pub const chunk_size = 256 << 10
+const chunk_size = 256 << 10
 
-const witness_size = 16 << 10
+const tail_size = 16 << 10
 const max_remembered = 64
 
 pub type LogFile {
@@ -17,16 +17,17 @@ pub type LogFile {
   pub readonly id: FileId,
   // Nothing past this is read until the next look.
   pub readonly size: Size = 0,
+  pub readonly tail: Tail = Tail {},
   // When the follower last saw it written to, renamed or deleted.
   changed_at: MonotonicTime,
   path: Path,
   stat: io.Stat,
   // An open file can still be read after it's deleted.
   handle: io.File?,
-  // Stands for its last bytes. If they change, it was truncated, even if it has since grown back.
-  witness: Fingerprint = Fingerprint {},
   // Fingerprints of its prefixes, which hold until it's truncated.
   remembered: List<Fingerprint> = [],
+  // A stretch with no newline, so that a long unfinished line isn't searched again and again.
+  unbroken: (Size, Size) = (0, 0),
 }
 
 // Fails with `changed` unless the name still leads to the file that was `listed`.
@@ -86,20 +87,27 @@ pub fn LogFile.refresh(edit self) {
     return
   }
 
-  count = min(stat.size, witness_size)
-  @witness = Fingerprint.of(@read_stored(stat.size - count, count))
+  count = min(stat.size, tail_size)
+  @tail = Tail { end: stat.size, bytes: Fingerprint.of(@read_stored(stat.size - count, count)) }
   (@stat, @size, @changed_at) = (stat, stat.size, Clock.monotonic())
 }
 
 // Whether the file has only been appended to since the last look.
-pub fn LogFile.is_intact(self) -> Bool {
-  handle = @handle else return true
-  tail = handle.read_exact(@stat.size - @witness.size, @witness.size) else return false
-  Fingerprint.of(tail) == @witness
+pub fn LogFile.is_intact(self) -> Bool { @still_has(@tail) }
+
+pub fn LogFile.still_has(self, tail: Tail) -> Bool {
+  handle = @handle else return tail == @tail
+  bytes = handle.read_exact(tail.end - tail.bytes.size, tail.bytes.size) else return false
+  Fingerprint.of(bytes) == tail.bytes
 }
 
+pub fn LogFile.has_grown(self) -> Bool { @handle is some(handle) and handle.size() > @stat.size }
+
 // Makes the next fingerprint read every byte again.
-pub fn LogFile.forget_contents(edit self) { @remembered.clear() }
+pub fn LogFile.forget_contents(edit self) {
+  @remembered.clear()
+  @unbroken = (0, 0)
+}
 
 pub fn LogFile.is_quiet(self, linger: Duration) -> Bool {
   Clock.monotonic() - @changed_at >= linger
@@ -120,6 +128,31 @@ pub fn LogFile.read(edit self, at: Size, end: Size) -> List<u8> {
   require at <= end <= @size
 
   @read_stored(at, min(end - at, chunk_size))
+}
+
+// Reads whole chunks from `at` until one has a newline, or the file ends.
+pub fn LogFile.read_past_newline(edit self, at: Size) -> List<u8> {
+  var bytes = List<u8>()
+  while at + bytes.size < @size {
+    chunk = @read(at + bytes.size, @size)
+    bytes.extend(chunk)
+    if chunk.has('\n') { return bytes }
+  }
+
+  @unbroken = (at, @size)
+  bytes
+}
+
+// Returns false if the line at `at` was unfinished when it was last read, and still is.
+pub fn LogFile.may_have_line(edit self, at: Size) -> Bool {
+  if @unbroken.0 != at { return at < @size }
+  while @unbroken.1 < @size {
+    chunk = @read(@unbroken.1, @size)
+    if chunk.has('\n') { return true }
+    @unbroken.1 += chunk.size
+  }
+
+  false
 }
 
 fn LogFile.read_stored(edit self, at: Size, count: Size) -> List<u8> {

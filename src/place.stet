@@ -1,5 +1,6 @@
 // What the follower remembers from one run to the next.
 import crc
+import ./records { Gap }
 
 // Tells files apart, whatever they're named. An inode is often reused at once, so this has the time
 // of birth too, in nanoseconds, if the disk keeps one. It leaves the device out, since a remount
@@ -18,6 +19,10 @@ pub fn Fingerprint.add(edit self, bytes: [u8]) {
   @checksum = crc.crc64(@checksum, bytes)
 }
 
+// Stands for the last bytes of a file that ended at `end`. If they change, the file was truncated,
+// even if it has since grown back.
+pub data Tail { end: Size = 0, bytes: Fingerprint = Fingerprint {} }
+
 // What a turbine wrote between two rotations.
 pub data Generation {
   number: Int,
@@ -26,8 +31,16 @@ pub data Generation {
   name: Text,
   // The part that's in the archive.
   archived: Fingerprint = Fingerprint {},
+  // The start of that part for which this log has no records, such as a hole.
+  skipped: Fingerprint = Fingerprint {},
+  // How the file ended when it was last seen, which may be well past what's archived.
+  seen: Tail = Tail {},
+  // A gap to admit when this log next has its turn.
+  pending_gap: Gap? = none,
   // Its size when it was finished. After that, its file can go without leaving a gap.
   final_size: Size? = none,
+  // If its file has gone, the turbine's `last_number` at that time.
+  gone_since: Int? = none,
 }
 
 // One turbine's logs, oldest first.

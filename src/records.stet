@@ -10,6 +10,7 @@ pub type Kind = line | fragment | gap
 // Why lines may be gone.
 pub table Gap | message: Str {
   lost        | "the log was deleted or truncated, and no copy was found"
+  lookalike   | "a file was taken for one already read, but may be another log that starts alike"
 }
 
 // Returns a name as the archive shows it, where it mustn't end a field or a record.

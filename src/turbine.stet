@@ -1,0 +1,152 @@
+// Turns what's new in one turbine's folder into records, in the turbine's order.
+import ./folder { Folder }
+import ./log_file { LogFile }
+import ./matching { Matching }
+import ./place { Generation, History }
+import ./records { Gap, Origin }
+
+// A pass stops once it has this many bytes of records, so that the other turbines get a turn.
+const pass_size = 4 << 20
+
+pub data Tuning { linger: Duration, banner_size: Size }
+
+// From least to most urgent. A turbine is `waiting` for a rotation to end, and `behind` if there's
+// more to read at once.
+pub type Status = caught_up | waiting | behind
+
+// The records and the history have to be committed together.
+pub data Progress { batch: List<u8>, history: History, status: Status }
+
+pub type Turbine { tag: Text, folder: Folder, tuning: Tuning, is_restart: Bool = true }
+
+pub fn Turbine.new(name: Str, path: Path, tuning: Tuning) -> Turbine {
+  Turbine { tag: records.escape(name), folder: Folder.new(path), tuning }
+}
+
+// Reads on from `history`. Fails with `changed` if a rotation got in the way.
+pub fn Turbine.advance(edit self, history: History) -> Progress {
+  // Nothing that was read during a rotation is passed on.
+  claim if succeeds { Folder.confirm returned _ }
+
+  @folder.look()
+  var matching = Matching.new(history, edit @folder.files, @tuning.banner_size, @is_restart)
+  var pass = Pass { tag: @tag, linger: @tuning.linger }
+  status = pass.read_logs(edit matching, edit @folder.files)
+  @folder.confirm()
+  @is_restart = false
+
+  for at, edit file in @folder.files {
+    is_needed = if matching.log_in(at) is some(log) {
+      log.final_size is none
+    } else {
+      not file.is_quiet(@tuning.linger)
+    }
+
+    if not is_needed { file.close() }
+  }
+
+  Progress { batch: pass.batch, history: matching.history, status }
+}
+
+// What to do at the end of a log, once the turbine has begun a newer one.
+type Ending = finish | hold_newer_logs | leave_open
+
+table ending(has_writer: Bool?, is_quiet: Bool) -> Ending {
+  some(false) | _     => :finish
+  _           | false => :hold_newer_logs
+  none        | true  => :finish
+  some(true)  | true  => :leave_open
+}
+
+// A file isn't given up while it's known to have a writer, and a quiet one holds nothing up.
+claim every is_quiet: Bool { ending(true, is_quiet) != :finish }
+claim every has_writer: Bool? { ending(has_writer, true) != :hold_newer_logs }
+
+type Pass { tag: Text, linger: Duration, batch: List<u8> = [] }
+
+fn Pass.read_logs(edit self, edit matching: Matching, edit files: [LogFile]) -> Status {
+  for index in 0..matching.history.logs.size {
+    has_moved_on = is_superseded(matching, files, index)
+    holder = copy matching.holders.get(matching.history.logs[index].number)
+    edit log = matching.history.logs[index]
+    if log.pending_gap.take() is some(gap) { @admit(log, gap) }
+    at = holder else {
+      @give_up(edit log)
+      continue
+    }
+
+    edit file = files[at]
+    if log.final_size == file.size and (has_moved_on or not file.is_live) { continue }
+    log.final_size = none
+    if not @read_lines(edit log, edit file) { return :behind }
+    if not has_moved_on { continue }
+
+    match ending(file.has_writer(), file.is_quiet(@linger)) {
+      :finish => {
+        if file.has_grown() { return :behind }  // The writer may have added more before it left.
+        @finish(edit log, edit file)
+      }
+      :hold_newer_logs => if file.is_deleted or not file.is_live { return :waiting }
+      :leave_open => {}
+    }
+  }
+
+  :caught_up
+}
+
+// A rotator may make the next log well before the writer turns to it, so one that's empty isn't
+// enough.
+fn is_superseded(matching: Matching, files: [LogFile], index: Size) -> Bool {
+  newer = matching.history.logs[index + 1..]
+  newer.size > 1
+    or newer.any(log => matching.holders.get(log.number) is some(at) and files[at].size > 0)
+}
+
+// Returns false if the pass filled up first.
+fn Pass.read_lines(edit self, edit log: Generation, edit file: LogFile) -> Bool {
+  skip_hole(edit log, edit file)
+  while file.may_have_line(log.archived.size) {
+    if @batch.size >= pass_size { return false }
+    bytes = file.read_past_newline(log.archived.size)
+    taken = records.add_lines(edit @batch, origin(@tag, log), bytes)
+    log.archived.add(bytes[..taken])
+    file.remember(log.archived)
+  }
+
+  true
+}
+
+// A writer that keeps its position when its file is truncated leaves zero bytes before its lines.
+fn skip_hole(edit log: Generation, edit file: LogFile) {
+  while log.skipped == log.archived and log.archived.size < file.size {
+    chunk = file.read(log.archived.size, file.size)
+    zeros = chunk.find_where(byte => byte != 0) else chunk.size
+    log.archived.add(chunk[..zeros])
+    log.skipped = log.archived
+    if zeros < chunk.size { return }
+  }
+}
+
+// The place stays before a fragment, so if a writer does end that line, it still lands whole.
+fn Pass.finish(edit self, edit log: Generation, edit file: LogFile) {
+  rest = file.read_past_newline(log.archived.size)
+  if not rest.is_empty() { records.add_fragment(edit @batch, origin(@tag, log), rest) }
+  log.final_size = file.size
+}
+
+// Ends a log whose file has gone.
+fn Pass.give_up(edit self, edit log: Generation) {
+  claim if old log.final_size is none { records.add_gap called }
+
+  if log.final_size is not none { return }
+  @admit(log, :lost)
+  log.final_size = log.archived.size
+}
+
+fn Pass.admit(edit self, log: Generation, gap: Gap) {
+  records.add_gap(edit @batch, origin(@tag, log), gap, log.name)
+}
+
+fn origin(tag: Str, log: Generation) -> Origin {
+  Origin { tag, log: log.number, offset: log.archived.size }
+}

@@ -1,0 +1,134 @@
+import io
+import system { FakeDisk }
+import tasks
+import ./controller { Births, append, delete, rename, summarize, truncate }
+
+with Fs, Disk, FileInfo, FileControl = FakeDisk.new()
+
+// In these tests, B is the banner.
+type Follower { turbine: Turbine, history: History = History {} }
+
+fn new_turbine() -> Turbine {
+  Turbine.new("T1", "farm/T1", Tuning { linger: 5s, banner_size: 8 })
+}
+
+// Returns a follower that has read a log with these contents.
+fn following(contents: Str) -> Follower {
+  append("wt.log", contents)
+  var follower = Follower { turbine: new_turbine() }
+  _ = follower.pass()
+  follower
+}
+
+fn Follower.restart(edit self) { @turbine = new_turbine() }
+
+fn Follower.pass(edit self) -> Text { @passes(1, 0s) }
+
+// Goes on until every wait is over.
+fn Follower.settle(edit self) -> Text { @passes(4, 5s) }
+
+fn Follower.passes(edit self, count: Int, pause: Duration) -> Text {
+  var archive = List<u8>()
+  for _ in 0..count {
+    progress = @turbine.advance(@history)
+    archive.extend(progress.batch)
+    @history = progress.history
+    _ = tasks.sleep(pause)
+  }
+
+  summarize(archive)
+}
+
+test "a line waits for its newline, however long that takes" with FileInfo = Births {} {
+  var follower = following("B\nha")
+  expect follower.settle() == ""
+  append("wt.log", "lf\n")
+  expect follower.pass() == "half"
+}
+
+test "a restart finds the logs that were renamed meanwhile, even one that's only a banner"
+    with FileInfo = Births {} {
+  var follower = following("B\n")
+  follower.restart()
+  for (rest, name) in [("a\n", "wt.log.3"), ("B\n", "wt.log.2"), ("B\nb\n", "wt.log.1")] {
+    append("wt.log", rest)
+    rename("wt.log", name)
+  }
+
+  append("wt.log", "B\nc\n")
+  expect follower.settle() == "a B B b B c"
+}
+
+test "a line that never ends is a fragment, and lands whole if it ends after all"
+    with FileInfo = Births {} {
+  var follower = following("B\nha")
+  rename("wt.log", "wt.log.1")
+  append("wt.log", "B\n")
+  expect follower.settle() == "ha… B"
+  append("wt.log.1", "lf\n")
+  expect follower.settle() == "half"
+}
+
+test "a deleted log is read to its end, and only leaves a gap if the follower was down"
+    with FileInfo = Births {} {
+  var follower = following("B\n")
+  was_down = each(false, true)
+  if was_down { follower.restart() }
+  append("wt.log", "a\n")
+  delete("wt.log")
+  append("wt.log", "B\nb\n")
+  expect follower.settle() == if was_down { "<lost> B b" } else { "a B b" }
+}
+
+test "with no times of birth, a reused inode is told by its contents, or the doubt is admitted"
+    with FileInfo = Births { are_kept: false } {
+  (before, expected) = each(("B\na\n", "<lost> B b"), ("B\n", "<lookalike> b"))
+  var follower = following(before)
+  follower.restart()
+  delete("wt.log")
+  append("wt.log", "B\nb\n")
+  expect follower.settle() == expected
+}
+
+test "bytes that were seen, and cut off before they were archived, leave a gap"
+    with FileInfo = Births {} {
+  var follower = following("B\nha")
+  truncate("wt.log")
+  append("wt.log", "B\nb\nc\n")
+  expect follower.settle() == "<lost> b c"
+}
+
+test "a truncated log leaves a gap, even if it has grown back" with FileInfo = Births {} {
+  var follower = following("B\na\n")
+  if each(false, true) { follower.restart() }
+  truncate("wt.log")
+  append("wt.log", each("B\nb\nc\n", "\0\0\0\0B\nb\nc\n"))
+  expect follower.settle() == "<lost> B b c"
+}
+
+test "a log that's moved away and back isn't read again" with FileInfo = Births {} {
+  var follower = following("B\na\n")
+  follower.restart()
+  rename("wt.log", "away")
+  expect follower.settle() == "<lost>"
+  rename("away", "wt.log")
+  append("wt.log", "b\n")
+  expect follower.settle() == "b"
+}
+
+test "a new log waits while the renamed one's writer finishes, but not for ever"
+    with FileInfo = Births {} {
+  var follower = following("B\n")
+  writer = io.open_to_write("farm/T1/wt.log")
+  rename("wt.log", "wt.log.1")
+  append("wt.log", "B\nc\n")
+  for line in ["a", "b"] {
+    expect follower.passes(1, 4s) == ""
+    writer.add("{line}\n")
+    expect follower.pass() == line
+  }
+
+  expect follower.settle() == "B c"
+  writer.add("late\n")
+  expect follower.pass() == "late"
+}
