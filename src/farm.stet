@@ -1,0 +1,88 @@
+// Gives each turbine its turns, and commits what they find.
+import io
+import tasks
+import ./archive { Archive }
+import ./names
+import ./place { History, Place }
+import ./turbine { Status, Tuning, Turbine }
+
+// Records are committed early if this many bytes of them are waiting.
+const batch_size = 4 << 20
+
+// The rest between rounds, unless a turbine is behind.
+const pause = 25ms
+
+pub type Farm {
+  top: Path,
+  tuning: Tuning,
+  archive: Archive,
+  turbines: Map<Text, Turbine> = Map(),
+  // The turbines to look at in the next round.
+  due: Set<Text> = Set(),
+  // The records that haven't been committed, and the place that they lead to.
+  batch: List<u8> = [],
+  place: Place,
+  // The latest failure of each turbine that can't be read, so that it's only logged once.
+  troubles: Map<Text, io.Error> = Map(),
+}
+
+pub fn Farm.new(top: Path, take archive: Archive, tuning: Tuning) -> Farm {
+  place = copy archive.place
+  Farm { top, tuning, archive, place }
+}
+
+// Gathers what's there now. Returns false if some turbine couldn't be read.
+pub fn Farm.catch_up(take self) -> Bool {
+  @sweep()
+  while not @due.is_empty() { @run_round() }
+  @commit()
+  (take @archive).close()
+  @troubles.is_empty()
+}
+
+// Finds any new turbines, and makes them all due. One whose folder has gone may have a gap to
+// admit.
+fn Farm.sweep(edit self) {
+  folders = io.list(@top).filter(entry => entry.stat.kind is :folder | :link)
+  for name in folders.map(entry => entry.name) + @place.keys() {
+    if names.is_hidden(name) { continue }
+    if not @turbines.has(name) {
+      @turbines[name] = Turbine.new(name, "{@top}/{name}", @tuning)
+    }
+
+    @due.add(name)
+  }
+}
+
+fn Farm.run_round(edit self) {
+  var is_behind = false
+  for name in replace(edit @due, Set()) {
+    status = @visit(name)
+    if status is not :caught_up { @due.add(name) }
+    if status is :behind { is_behind = true }
+    if @batch.size >= batch_size { @commit() }
+  }
+
+  if not is_behind { _ = tasks.sleep(pause) }
+}
+
+// One turbine's trouble doesn't stop the others.
+fn Farm.visit(edit self, name: Str) -> Status {
+  progress = @turbines[name].advance(@place.get(name) else History {}) catch e {
+    if e.reason is :changed | :canceled { return :waiting }
+    if @troubles.get(name) != e { Log.line("follower: can't read turbine {name}: {e}") }
+    @troubles[name] = e
+    return :caught_up
+  }
+
+  _ = @troubles.swap_remove(name)
+  @batch.extend(progress.batch)
+  @place[name] = progress.history
+  progress.status
+}
+
+fn Farm.commit(edit self) {
+  if @batch.is_empty() and @place == @archive.place { return }
+  @archive.commit(@batch, @place)
+  @batch = []
+}
