@@ -46,6 +46,12 @@ pub fn truncate(name: Str) {
   file.sync()
 }
 
+// As with cp, a file that's already there is overwritten in place.
+pub fn duplicate(from: Str, to: Str) {
+  if io.exists(path(to)) { truncate(to) }
+  append(to, io.read(path(from)))
+}
+
 // Shows each record in a word: a line's text, a fragment's with … after it, or a gap's reason.
 pub fn summarize(archive: [u8]) -> Text {
   words = archive.utf8_lossy().lines().map(record => match record.split('\t').list() {

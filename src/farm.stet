@@ -2,9 +2,10 @@
 import io
 import tasks
 import ./archive { Archive }
+import ./matching { Tuning }
 import ./names
 import ./place { History, Place }
-import ./turbine { Status, Tuning, Turbine }
+import ./turbine { Status, Turbine }
 
 // Records are committed early if this many bytes of them are waiting.
 const batch_size = 4 << 20

@@ -40,9 +40,10 @@ pub fn Folder.look(edit self) {
 fn Folder.sort(edit self) { @files.sort_with((a, b) => names.is_older(a.age(), b.age())) }
 
 // Fails with `changed` if a file was created, renamed, deleted or truncated since the look.
-pub fn Folder.confirm(self) {
+pub fn Folder.confirm(edit self) {
   is_unchanged = identities(list_logs(@path)) == identities(@listing)
   if not (is_unchanged and @files.all(file => file.is_intact())) { fail io.error(@path, :changed) }
+  for edit file in @files { file.is_new = false }
 }
 
 fn identities(listing: [io.WalkEntry]) -> List<(Text, Int)> {

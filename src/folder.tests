@@ -27,7 +27,7 @@ test "a deleted file can still be read, until it's closed" {
 }
 
 test "an append leaves the view standing, and a rotation doesn't" {
-  folder = folder_with("a\n")
+  var folder = folder_with("a\n")
   append("wt.log", "b\n")
   folder.confirm()
   match each(0..3) {

@@ -12,8 +12,11 @@ const max_remembered = 64
 
 pub type LogFile {
   pub readonly name: Text,
+  // Whether its name is, or last was, one that a controller writes to.
   pub readonly is_live: Bool,
   pub readonly is_deleted: Bool = false,
+  // Whether it has turned up since the last view that was confirmed.
+  pub is_new: Bool = true,
   pub readonly id: FileId,
   // Nothing past this is read until the next look.
   pub readonly size: Size = 0,
@@ -71,6 +74,8 @@ pub fn LogFile.mark_deleted(edit self) {
   @is_deleted = true
 }
 
+pub fn LogFile.is_current(self) -> Bool { @is_live and not @is_deleted }
+
 pub fn LogFile.is_open(self) -> Bool { @handle is not none }
 
 // The file is opened again if it has to be read.
@@ -101,7 +106,10 @@ pub fn LogFile.still_has(self, tail: Tail) -> Bool {
   Fingerprint.of(bytes) == tail.bytes
 }
 
-pub fn LogFile.has_grown(self) -> Bool { @handle is some(handle) and handle.size() > @stat.size }
+// Fails with `changed` if the file has grown since the last look.
+pub fn LogFile.confirm_size(self) {
+  if @handle is some(handle) and handle.size() != @stat.size { fail handle.error(:changed) }
+}
 
 // Makes the next fingerprint read every byte again.
 pub fn LogFile.forget_contents(edit self) {
@@ -119,8 +127,12 @@ pub fn LogFile.has_writer(self) -> Bool? {
 }
 
 pub fn LogFile.age(self) -> names.Age {
-  is_live = @is_live and not @is_deleted
-  names.Age { name: @name, is_live, modified: @stat.modified, born: @id.born }
+  names.Age { name: @name, is_live: @is_current(), modified: @stat.modified, born: @id.born }
+}
+
+// Whether this file is known to have been there before the other was born.
+pub fn LogFile.predates(self, other: LogFile) -> Bool {
+  @id.born is some(first) and other.id.born is some(second) and first < second
 }
 
 // Returns the bytes from `at` toward `end`, a chunk at most.
@@ -179,4 +191,10 @@ pub fn LogFile.remember(edit self, prefix: Fingerprint) {
 
 pub fn LogFile.starts_with(edit self, prefix: Fingerprint) -> Bool {
   prefix.size <= @size and @fingerprint(prefix.size) == prefix
+}
+
+pub fn LogFile.whole(edit self) -> Fingerprint { @fingerprint(@size) }
+
+pub fn LogFile.consists_of(edit self, contents: Fingerprint) -> Bool {
+  contents.size == @size and @starts_with(contents)
 }

@@ -5,7 +5,7 @@ import cli
 import io
 import ./archive { Archive }
 import ./farm { Farm }
-import ./turbine { Tuning }
+import ./matching { Tuning }
 
 // Follows wind turbine logs through their rotations, and gathers their lines into one archive.
 data Options {

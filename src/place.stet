@@ -37,14 +37,21 @@ pub data Generation {
   seen: Tail = Tail {},
   // A gap to admit when this log next has its turn.
   pending_gap: Gap? = none,
-  // Its size when it was finished. After that, its file can go without leaving a gap.
-  final_size: Size? = none,
+  // Whether the file is a rotator's copy, and not the one that the turbine wrote to.
+  is_copy: Bool = false,
+  // All that it held when it was finished. After that, its file can go without leaving a gap.
+  whole: Fingerprint? = none,
   // If its file has gone, the turbine's `last_number` at that time.
   gone_since: Int? = none,
 }
 
+pub fn Generation.doubt(edit self, gap: Gap) { @pending_gap = @pending_gap else gap }
+
+// A file that only repeats what's been archived from another.
+pub data Spare { file: FileId, contents: Fingerprint }
+
 // One turbine's logs, oldest first.
-pub data History { logs: List<Generation> = [], last_number: Int = 0 }
+pub data History { logs: List<Generation> = [], spares: List<Spare> = [], last_number: Int = 0 }
 
 // Each turbine's history, by the name of its folder.
 pub type Place = Map<Text, History>

@@ -10,6 +10,7 @@ pub type Kind = line | fragment | gap
 // Why lines may be gone.
 pub table Gap | message: Str {
   lost        | "the log was deleted or truncated, and no copy was found"
+  copied      | "the log was replaced by a copy, so anything written after the copy was made is gone"
   lookalike   | "a file was taken for one already read, but may be another log that starts alike"
 }
 

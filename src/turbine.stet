@@ -1,14 +1,12 @@
 // Turns what's new in one turbine's folder into records, in the turbine's order.
 import ./folder { Folder }
 import ./log_file { LogFile }
-import ./matching { Matching }
+import ./matching { Matching, Tuning }
 import ./place { Generation, History }
 import ./records { Gap, Origin }
 
 // A pass stops once it has this many bytes of records, so that the other turbines get a turn.
 const pass_size = 4 << 20
-
-pub data Tuning { linger: Duration, banner_size: Size }
 
 // From least to most urgent. A turbine is `waiting` for a rotation to end, and `behind` if there's
 // more to read at once.
@@ -29,7 +27,7 @@ pub fn Turbine.advance(edit self, history: History) -> Progress {
   claim if succeeds { Folder.confirm returned _ }
 
   @folder.look()
-  var matching = Matching.new(history, edit @folder.files, @tuning.banner_size, @is_restart)
+  var matching = Matching.new(history, edit @folder.files, @tuning, @is_restart)
   var pass = Pass { tag: @tag, linger: @tuning.linger }
   status = pass.read_logs(edit matching, edit @folder.files)
   @folder.confirm()
@@ -37,7 +35,7 @@ pub fn Turbine.advance(edit self, history: History) -> Progress {
 
   for at, edit file in @folder.files {
     is_needed = if matching.log_in(at) is some(log) {
-      log.final_size is none
+      log.whole is none
     } else {
       not file.is_quiet(@tuning.linger)
     }
@@ -76,22 +74,20 @@ fn Pass.read_logs(edit self, edit matching: Matching, edit files: [LogFile]) -> 
     }
 
     edit file = files[at]
-    if log.final_size == file.size and (has_moved_on or not file.is_live) { continue }
-    log.final_size = none
+    if log.whole?.size == file.size and (has_moved_on or not file.is_live) { continue }
+    log.whole = none
     if not @read_lines(edit log, edit file) { return :behind }
-    if not has_moved_on { continue }
+    if not (has_moved_on or log.is_copy) { continue }
 
-    match ending(file.has_writer(), file.is_quiet(@linger)) {
-      :finish => {
-        if file.has_grown() { return :behind }  // The writer may have added more before it left.
-        @finish(edit log, edit file)
-      }
+    has_writer = if log.is_copy { false } else { file.has_writer() }
+    match ending(has_writer, file.is_quiet(@linger)) {
+      :finish => @finish(edit log, edit file)
       :hold_newer_logs => if file.is_deleted or not file.is_live { return :waiting }
       :leave_open => {}
     }
   }
 
-  :caught_up
+  if matching.is_unsettled { :waiting } else { :caught_up }
 }
 
 // A rotator may make the next log well before the writer turns to it, so one that's empty isn't
@@ -129,18 +125,22 @@ fn skip_hole(edit log: Generation, edit file: LogFile) {
 
 // The place stays before a fragment, so if a writer does end that line, it still lands whole.
 fn Pass.finish(edit self, edit log: Generation, edit file: LogFile) {
+  claim if succeeds and log.is_copy { records.add_gap called }
+
+  file.confirm_size()  // The writer may have added more before it left.
   rest = file.read_past_newline(log.archived.size)
   if not rest.is_empty() { records.add_fragment(edit @batch, origin(@tag, log), rest) }
-  log.final_size = file.size
+  if log.is_copy { @admit(log, :copied) }
+  log.whole = file.whole()
 }
 
 // Ends a log whose file has gone.
 fn Pass.give_up(edit self, edit log: Generation) {
-  claim if old log.final_size is none { records.add_gap called }
+  claim if old log.whole is none { records.add_gap called }
 
-  if log.final_size is not none { return }
+  if log.whole is not none { return }
   @admit(log, :lost)
-  log.final_size = log.archived.size
+  log.whole = log.archived
 }
 
 fn Pass.admit(edit self, log: Generation, gap: Gap) {

@@ -1,7 +1,7 @@
 import io
 import system { FakeDisk }
 import tasks
-import ./controller { Births, append, delete, rename, summarize, truncate }
+import ./controller { Births, append, delete, duplicate, rename, summarize, truncate }
 
 with Fs, Disk, FileInfo, FileControl = FakeDisk.new()
 
@@ -131,4 +131,72 @@ test "a new log waits while the renamed one's writer finishes, but not for ever"
   expect follower.settle() == "B c"
   writer.add("late\n")
   expect follower.pass() == "late"
+}
+
+fn copy_and_truncate(to: Str) {
+  duplicate("wt.log", to)
+  truncate("wt.log")
+}
+
+test "a log is finished from its copy, though the live file has the same inode and banner"
+    with FileInfo = Births {} {
+  var follower = following(each("B\n", "B\nolder line\n"))
+  if each(false, true) { follower.restart() }
+  append("wt.log", "a\n")
+  copy_and_truncate("wt.log.2")
+  append("wt.log", "B\nb\n")
+  copy_and_truncate("wt.log.1")
+  append("wt.log", "B\nc\n")
+  expect follower.pass() == "a <copied> B b <copied> B c"
+  expect follower.settle() == ""
+}
+
+test "a copy that's still being made isn't read" with FileInfo = Births {} {
+  var follower = following("B\na\n")
+  append("wt.log.1", "B\n")
+  append("wt.log", "b\n")
+  expect follower.pass() == "b"
+  append("wt.log", "c\n")
+  append("wt.log.1", "a\nb\nc\n")
+  truncate("wt.log")
+  expect follower.settle() == "c <copied>"
+}
+
+test "a backup is never read, even once its original has gone" with FileInfo = Births {} {
+  var follower = following("B\nlong line\n")
+  duplicate("wt.log", each("wt.log.bak", "backup.log"))
+  append("wt.log", "a\n")
+  expect follower.settle() == "a"
+  delete("wt.log")
+  append("wt.log", "B\n")
+  expect follower.settle() == "B"
+  follower.restart()
+  expect follower.settle() == ""
+}
+
+test "a copy that may be a log with only a banner is admitted as a gap" with FileInfo = Births {} {
+  var follower = following("B\n")
+  copy_and_truncate("wt.log.1")
+  append("wt.log", "B\na\n")
+  expect follower.settle() == "a <lookalike>"
+}
+
+test "a copy that's written over the last one isn't taken for more of it"
+    with FileInfo = Births {} {
+  var follower = following("B\n")
+  copy_and_truncate("wt.log.1")
+  expect follower.pass() == "<copied>"
+  append("wt.log", "B\na\n")
+  expect follower.pass() == "B a"
+  append("wt.log", "b\n")
+  copy_and_truncate("wt.log.1")
+  expect follower.settle() == "b <copied>"
+}
+
+test "a live log that's replaced by a longer version of itself goes on" with FileInfo = Births {} {
+  var follower = following("B\nlong line\n")
+  if each(false, true) { follower.restart() }
+  append(".upload", "B\nlong line\na\n")
+  rename(".upload", "wt.log")
+  expect follower.settle() == "<copied> a"
 }
