@@ -7,14 +7,22 @@ import bytes { Bytes }
 import crc
 import error
 import io
-import ./place { Place }
+import ./place { History, Place }
 
 // The archive is `archive_size` durable bytes, followed by `batch`.
 data Checkpoint { place: Place = Map(), archive_size: Size = 0, batch: List<u8> = [] }
 
 Checkpoint is Bytes { is_saved = true }
 
-pub type Archive { folder: Path, file: io.Appender, pub readonly place: Place, _lock: io.Lock }
+pub type Archive {
+  folder: Path,
+  file: io.Appender,
+  _lock: io.Lock,
+  pub readonly place: Place,
+  // The records that haven't been committed.
+  pub readonly batch: List<u8> = [],
+  is_saved: Bool = true,
+}
 
 // Takes the lock, and finishes any commit that was interrupted.
 pub fn Archive.open(folder: Path) -> Archive {
@@ -52,8 +60,19 @@ fn recover(edit file: io.Appender, saved: Checkpoint) {
   file.sync()
 }
 
-// Adds the records and moves to the place, both or neither. After a failure, open the archive anew.
-pub fn Archive.commit(edit self, batch: [u8], take place: Place) {
+// Moves a turbine's place past these records. Neither is saved until the next commit.
+pub fn Archive.add(edit self, turbine: Str, records: [u8], take history: History) {
+  if records.is_empty() and @place.get(turbine) == history { return }
+  @batch.extend(records)
+  @place[turbine] = history
+  @is_saved = false
+}
+
+// Where the next record will go.
+pub fn Archive.end(self) -> Size { @file.size + @batch.size }
+
+// Saves the records and the place, both or neither. After a failure, open the archive anew.
+pub fn Archive.commit(edit self) {
   claim before io.Appender.add(_, added) {
     any save(_, saved) returned _ {
       saved.batch == added and saved.archive_size == old @file.size
@@ -61,18 +80,42 @@ pub fn Archive.commit(edit self, batch: [u8], take place: Place) {
   }
 
   claim if succeeds {
-    @file.added == old @file.added + batch and @file.synced_size == @file.size
+    @file.added == old @file.added + old @batch and @batch.is_empty()
   }
 
-  save(@folder, Checkpoint { place, archive_size: @file.size, batch })
-  @place = place
-  @file.add(batch)
+  if @is_saved and @batch.is_empty() { return }
+  save(@folder, Checkpoint { place: @place, archive_size: @file.size, batch: @batch })
+  @file.add(@batch)
   @file.sync()
+  (@batch, @is_saved) = ([], true)
 }
 
-// Records that the last batch is durable, so that the next run doesn't write it again.
+// Commits, and records that the last batch is durable, so that the next run doesn't write it again.
 pub fn Archive.close(take self) {
+  @commit()
   save(@folder, Checkpoint { place: @place, archive_size: @file.size })
+}
+
+// Visits each record from a position on, committed or not, until `visit` returns false.
+pub fn Archive.scan<E>(self, from: Size, visit: fn([u8]) -> Bool fails E) {
+  var at = from, record = List<u8>()
+  while @next_chunk(edit at) is some(chunk) {
+    var start: Size = 0
+    while chunk[start..].find('\n') is some(length) {
+      record.extend(chunk[start..start + length])
+      if not visit(record) { return }
+      record.clear()
+      start += length + 1
+    }
+
+    record.extend(chunk[start..])
+  }
+}
+
+fn Archive.next_chunk(self, edit at: Size) -> List<u8>? {
+  if at < @file.size { return @file.file.next_at(edit at) }
+  if at == @end() { return none }
+  copy @batch[replace(edit at, @end()) - @file.size..]
 }
 
 fn save(folder: Path, checkpoint: Checkpoint) {

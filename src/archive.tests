@@ -1,5 +1,4 @@
 import system { FakeDisk, FakeLog }
-import ./place { History }
 
 with Fs, Disk, FileInfo, FileControl = FakeDisk.new(), Log = FakeLog.new()
 
@@ -8,7 +7,8 @@ fn count_to_three() {
   var archive = Archive.open("out")
   done = archive.place.get("T1")?.last_number else 0
   for number in done + 1..=3 {
-    archive.commit("{number}\n", Map.of_pairs([("T1", History { last_number: number })]))
+    archive.add("T1", "{number}\n", History { last_number: number })
+    archive.commit()
   }
 
   archive.close()

@@ -4,7 +4,6 @@ import tasks
 import ./archive { Archive }
 import ./matching { Tuning }
 import ./names
-import ./place { History, Place }
 import ./turbine { Status, Turbine }
 
 // Records are committed early if this many bytes of them are waiting.
@@ -20,23 +19,18 @@ pub type Farm {
   turbines: Map<Text, Turbine> = Map(),
   // The turbines to look at in the next round.
   due: Set<Text> = Set(),
-  // The records that haven't been committed, and the place that they lead to.
-  batch: List<u8> = [],
-  place: Place,
   // The latest failure of each turbine that can't be read, so that it's only logged once.
   troubles: Map<Text, io.Error> = Map(),
 }
 
 pub fn Farm.new(top: Path, take archive: Archive, tuning: Tuning) -> Farm {
-  place = copy archive.place
-  Farm { top, tuning, archive, place }
+  Farm { top, tuning, archive }
 }
 
 // Gathers what's there now. Returns false if some turbine couldn't be read.
 pub fn Farm.catch_up(take self) -> Bool {
   @sweep()
   while not @due.is_empty() { @run_round() }
-  @commit()
   (take @archive).close()
   @troubles.is_empty()
 }
@@ -45,7 +39,7 @@ pub fn Farm.catch_up(take self) -> Bool {
 // admit.
 fn Farm.sweep(edit self) {
   folders = io.list(@top).filter(entry => entry.stat.kind is :folder | :link)
-  for name in folders.map(entry => entry.name) + @place.keys() {
+  for name in folders.map(entry => entry.name) + @archive.place.keys() {
     if names.is_hidden(name) { continue }
     if not @turbines.has(name) {
       @turbines[name] = Turbine.new(name, "{@top}/{name}", @tuning)
@@ -61,7 +55,7 @@ fn Farm.run_round(edit self) {
     status = @visit(name)
     if status is not :caught_up { @due.add(name) }
     if status is :behind { is_behind = true }
-    if @batch.size >= batch_size { @commit() }
+    if @archive.batch.size >= batch_size { @archive.commit() }
   }
 
   if not is_behind { _ = tasks.sleep(pause) }
@@ -69,7 +63,7 @@ fn Farm.run_round(edit self) {
 
 // One turbine's trouble doesn't stop the others.
 fn Farm.visit(edit self, name: Str) -> Status {
-  progress = @turbines[name].advance(@place.get(name) else History {}) catch e {
+  progress = @turbines[name].advance(@archive) catch e {
     if e.reason is :changed | :canceled { return :waiting }
     if @troubles.get(name) != e { Log.line("follower: can't read turbine {name}: {e}") }
     @troubles[name] = e
@@ -77,13 +71,6 @@ fn Farm.visit(edit self, name: Str) -> Status {
   }
 
   _ = @troubles.swap_remove(name)
-  @batch.extend(progress.batch)
-  @place[name] = progress.history
+  @archive.add(name, progress.batch, progress.history)
   progress.status
-}
-
-fn Farm.commit(edit self) {
-  if @batch.is_empty() and @place == @archive.place { return }
-  @archive.commit(@batch, @place)
-  @batch = []
 }

@@ -3,7 +3,8 @@
 // Contents that run past any banner settle that alone. Shorter ones could be two logs that start
 // alike, so then the files' identities, names and ages have to agree as well.
 import ./log_file { LogFile }
-import ./place { Generation, History, Spare }
+import ./place { Fingerprint, Generation, History, Spare }
+import ./trail { Trail }
 
 // A log whose file has gone is remembered for this many rotations, in case the file comes back.
 const rotations_remembered = 16
@@ -29,6 +30,7 @@ pub type Matching {
 // `files` is oldest first. Those that hold no known log are added to the history, in that order.
 pub fn Matching.new(
   history: History,
+  trail: Trail,
   edit files: [LogFile],
   tuning: Tuning,
   is_restart: Bool,
@@ -49,7 +51,7 @@ pub fn Matching.new(
 
   for at in 0..files.size {
     is_spare = matching.history.spares.any(spare => spare.file == files[at].id)
-    if matching.log_in(at) is none and not is_spare { matching.identify(edit files, at) }
+    if matching.log_in(at) is none and not is_spare { matching.identify(trail, edit files, at) }
   }
 
   matching.note_sightings(files, is_restart)
@@ -85,7 +87,7 @@ fn Matching.recognize_spare(edit self, edit file: LogFile) -> Bool {
 }
 
 // Tries each explanation for an unknown file, from the surest down.
-fn Matching.identify(edit self, edit files: [LogFile], at: Size) {
+fn Matching.identify(edit self, trail: Trail, edit files: [LogFile], at: Size) {
   // Even an empty live file is a log, since it may be filled and deleted before the next look.
   if files[at].size == 0 and not files[at].is_live { return }
 
@@ -95,8 +97,12 @@ fn Matching.identify(edit self, edit files: [LogFile], at: Size) {
     return @set_aside(edit files, at, original)
   }
 
+  if @find_outrun(trail, edit files[at]) is some(index) {
+    return @end_at_copy(index, edit files[at])
+  }
+
   if @find_continued(edit files, at) is some(index) { return @hand_over(index, files, at) }
-  @begin_log(files, at)
+  @begin_log(trail, edit files, at)
 }
 
 // Whether the file at `at` could have taken a log over from a file that has gone. Logs that start
@@ -164,6 +170,29 @@ fn Matching.add_spare(edit self, index: Size, edit file: LogFile) {
   if not @is_past_banner(file.size) { @history.logs[index].doubt(:lookalike) }
 }
 
+// Finds a log that has just lost its file, and was read further than this copy of it goes.
+fn Matching.find_outrun(self, trail: Trail, edit file: LogFile) -> Size? {
+  if file.is_live { return none }
+  for index, log in reverse @history.logs {
+    if @holders.has(log.number) or log.gone_since is not none { continue }
+    if file.size < log.archived.size and trail.overlap(log, edit file).is_all_of_file {
+      return index
+    }
+  }
+
+  none
+}
+
+fn Matching.end_at_copy(edit self, index: Size, edit file: LogFile) {
+  edit log = @history.logs[index]
+  if log.whole is none {
+    log.doubt(:copied)
+    log.whole = log.archived
+  }
+
+  @add_spare(index, edit file)
+}
+
 // Finds the log that this file continues. The longest match wins, and then an unfinished log.
 fn Matching.find_continued(self, edit files: [LogFile], at: Size) -> Size? {
   var matches = List<Size>()
@@ -212,7 +241,8 @@ fn Matching.hand_over(edit self, index: Size, files: [LogFile], at: Size) {
   @holders[log.number] = at
 }
 
-fn Matching.begin_log(edit self, files: [LogFile], at: Size) {
+fn Matching.begin_log(edit self, trail: Trail, edit files: [LogFile], at: Size) {
+  kept = @find_remnant(trail, edit files[at])
   file = files[at]
   is_copy = not file.is_live and @was_never_live(files, file)
   @history.last_number += 1
@@ -220,11 +250,22 @@ fn Matching.begin_log(edit self, files: [LogFile], at: Size) {
     number: @history.last_number,
     file: file.id,
     name: file.name,
+    archived: kept,
+    records_from: trail.archive.end(),
+    skipped: kept,
     seen: file.tail,
     is_copy,
   })
 
   @holders[@history.last_number] = at
+}
+
+// Returns what this file has kept of the log that it held, if it has only lost its end, as it may
+// in a power cut.
+fn Matching.find_remnant(self, trail: Trail, edit file: LogFile) -> Fingerprint {
+  log = @history.logs.last_where(known => known.file == file.id) else return Fingerprint {}
+  kept = trail.overlap(log, edit file).lines
+  if @is_past_banner(kept.size) { kept } else { Fingerprint {} }
 }
 
 // With no time of birth to go by, it's a copy unless the log before it is still in its own file.

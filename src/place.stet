@@ -31,7 +31,9 @@ pub data Generation {
   name: Text,
   // The part that's in the archive.
   archived: Fingerprint = Fingerprint {},
-  // The start of that part for which this log has no records, such as a hole.
+  // None of its records comes before this position in the archive.
+  records_from: Size,
+  // The start of the archived part, if this log has no records for it, as with a hole.
   skipped: Fingerprint = Fingerprint {},
   // How the file ended when it was last seen, which may be well past what's archived.
   seen: Tail = Tail {},

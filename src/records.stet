@@ -67,3 +67,12 @@ fn add(edit batch: List<u8>, origin: Origin, kind: Kind, text: [u8]) {
   batch.extend(text)
   batch.push('\n')
 }
+
+// How each of a log's records begins.
+pub fn log_prefix(tag: Str, log: Int) -> Text { "{tag}\t{log}:" }
+
+// Returns the text of a record, if it's a line and begins with `prefix`.
+pub fn line_in(record: [u8], prefix: Str) -> [u8]? {
+  (_, rest) = (try record.strip_prefix(prefix)).cut('\t')
+  (try rest).strip_prefix("line\t")
+}

@@ -1,9 +1,11 @@
 // Turns what's new in one turbine's folder into records, in the turbine's order.
+import ./archive { Archive }
 import ./folder { Folder }
 import ./log_file { LogFile }
 import ./matching { Matching, Tuning }
 import ./place { Generation, History }
 import ./records { Gap, Origin }
+import ./trail { Trail }
 
 // A pass stops once it has this many bytes of records, so that the other turbines get a turn.
 const pass_size = 4 << 20
@@ -15,20 +17,23 @@ pub type Status = caught_up | waiting | behind
 // The records and the history have to be committed together.
 pub data Progress { batch: List<u8>, history: History, status: Status }
 
-pub type Turbine { tag: Text, folder: Folder, tuning: Tuning, is_restart: Bool = true }
+pub type Turbine { name: Text, folder: Folder, tuning: Tuning, is_restart: Bool = true }
 
 pub fn Turbine.new(name: Str, path: Path, tuning: Tuning) -> Turbine {
-  Turbine { tag: records.escape(name), folder: Folder.new(path), tuning }
+  Turbine { name, folder: Folder.new(path), tuning }
 }
 
-// Reads on from `history`. Fails with `changed` if a rotation got in the way.
-pub fn Turbine.advance(edit self, history: History) -> Progress {
+// Reads on from the archive's place. Fails with `changed` if a rotation got in the way.
+pub fn Turbine.advance(edit self, archive: Archive) -> Progress {
   // Nothing that was read during a rotation is passed on.
   claim if succeeds { Folder.confirm returned _ }
 
   @folder.look()
-  var matching = Matching.new(history, edit @folder.files, @tuning, @is_restart)
-  var pass = Pass { tag: @tag, linger: @tuning.linger }
+  tag = records.escape(@name)
+  history = archive.place.get(@name) else History {}
+  trail = Trail { archive, tag }
+  var matching = Matching.new(history, trail, edit @folder.files, @tuning, @is_restart)
+  var pass = Pass { tag, linger: @tuning.linger }
   status = pass.read_logs(edit matching, edit @folder.files)
   @folder.confirm()
   @is_restart = false

@@ -1,12 +1,12 @@
 import io
-import system { FakeDisk }
+import system { FakeDisk, FakeLog }
 import tasks
 import ./controller { Births, append, delete, duplicate, rename, summarize, truncate }
 
-with Fs, Disk, FileInfo, FileControl = FakeDisk.new()
+with Fs, Disk, FileInfo, FileControl = FakeDisk.new(), Log = FakeLog.new()
 
 // In these tests, B is the banner.
-type Follower { turbine: Turbine, history: History = History {} }
+type Follower { turbine: Turbine, archive: Archive }
 
 fn new_turbine() -> Turbine {
   Turbine.new("T1", "farm/T1", Tuning { linger: 5s, banner_size: 8 })
@@ -15,12 +15,15 @@ fn new_turbine() -> Turbine {
 // Returns a follower that has read a log with these contents.
 fn following(contents: Str) -> Follower {
   append("wt.log", contents)
-  var follower = Follower { turbine: new_turbine() }
+  var follower = Follower { turbine: new_turbine(), archive: Archive.open("out") }
   _ = follower.pass()
   follower
 }
 
-fn Follower.restart(edit self) { @turbine = new_turbine() }
+fn Follower.restart(edit self) {
+  @archive.commit()
+  @turbine = new_turbine()
+}
 
 fn Follower.pass(edit self) -> Text { @passes(1, 0s) }
 
@@ -28,15 +31,15 @@ fn Follower.pass(edit self) -> Text { @passes(1, 0s) }
 fn Follower.settle(edit self) -> Text { @passes(4, 5s) }
 
 fn Follower.passes(edit self, count: Int, pause: Duration) -> Text {
-  var archive = List<u8>()
+  var added = List<u8>()
   for _ in 0..count {
-    progress = @turbine.advance(@history)
-    archive.extend(progress.batch)
-    @history = progress.history
+    progress = @turbine.advance(@archive)
+    added.extend(progress.batch)
+    @archive.add("T1", progress.batch, progress.history)
     _ = tasks.sleep(pause)
   }
 
-  summarize(archive)
+  summarize(added)
 }
 
 test "a line waits for its newline, however long that takes" with FileInfo = Births {} {
@@ -199,4 +202,29 @@ test "a live log that's replaced by a longer version of itself goes on" with Fil
   append(".upload", "B\nlong line\na\n")
   rename(".upload", "wt.log")
   expect follower.settle() == "<copied> a"
+}
+
+test "a copy that lacks the last lines that were read doesn't repeat the rest"
+    with FileInfo = Births {} {
+  var follower = following("B\na\r\nb\nc\n")
+  if each(false, true) { follower.restart() }
+  append("wt.log.1", each("B\na\r\n", "B\na\r\nb"))
+  truncate("wt.log")
+  append("wt.log", "B\nd\n")
+  expect follower.settle() == "<copied> B d"
+}
+
+test "a short log with the same banner isn't taken for such a copy" with FileInfo = Births {} {
+  var follower = following("B\na\nb\nc\n")
+  truncate("wt.log")
+  append("wt.log", "B\nd\n")
+  copy_and_truncate("wt.log.1")
+  expect follower.settle() == "<lost> B d <copied>"
+}
+
+test "a log that loses only its end isn't archived again" with FileInfo = Births {} {
+  var follower = following("B\nlong line\na\nb\n")
+  truncate("wt.log")
+  append("wt.log", "B\nlong line\nc\n")
+  expect follower.settle() == "<lost> c"
 }
