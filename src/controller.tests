@@ -1,4 +1,5 @@
 // Plays turbine T1's controller, on whichever disk the test has.
+import gzip
 import io
 import system
 import tasks
@@ -50,6 +51,11 @@ pub fn truncate(name: Str) {
 pub fn duplicate(from: Str, to: Str) {
   if io.exists(path(to)) { truncate(to) }
   append(to, io.read(path(from)))
+}
+
+pub fn compress(name: Str) {
+  append("{name}.gz", gzip.compress(io.read(path(name))))
+  delete(name)
 }
 
 // Shows each record in a word: a line's text, a fragment's with … after it, or a gap's reason.

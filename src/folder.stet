@@ -30,6 +30,13 @@ pub fn Folder.look(edit self) {
     }
   }
 
+  // A new file is a sign of rotation, so the live one's tail isn't trusted to speak for all of it.
+  if @files.any(file => file.is_new) {
+    for edit file in @files {
+      if file.is_live { file.forget_contents() }
+    }
+  }
+
   // Newest first. A writer finishes one log before it starts the next, so every line in the view
   // then has all the earlier ones with it.
   @sort()
@@ -43,7 +50,7 @@ fn Folder.sort(edit self) { @files.sort_with((a, b) => names.is_older(a.age(), b
 pub fn Folder.confirm(edit self) {
   is_unchanged = identities(list_logs(@path)) == identities(@listing)
   if not (is_unchanged and @files.all(file => file.is_intact())) { fail io.error(@path, :changed) }
-  for edit file in @files { file.is_new = false }
+  for edit file in @files { file.mark_known() }
 }
 
 fn identities(listing: [io.WalkEntry]) -> List<(Text, Int)> {

@@ -1,6 +1,7 @@
 // One file in a turbine's folder, as it was when the follower last looked.
 import io
 import system { FileTime }
+import ./compression { Format, Unpacker }
 import ./names
 import ./place { FileId, Fingerprint, Tail }
 
@@ -16,9 +17,12 @@ pub type LogFile {
   pub readonly is_live: Bool,
   pub readonly is_deleted: Bool = false,
   // Whether it has turned up since the last view that was confirmed.
-  pub is_new: Bool = true,
+  pub readonly is_new: Bool = true,
   pub readonly id: FileId,
-  // Nothing past this is read until the next look.
+  // Whether it's compressed, and is incomplete, damaged or in an unknown format. Its size is
+  // then 0.
+  pub readonly is_unreadable: Bool = false,
+  // Its size once it's unpacked. Nothing past this is read until the next look.
   pub readonly size: Size = 0,
   pub readonly tail: Tail = Tail {},
   // When the follower last saw it written to, renamed or deleted.
@@ -27,6 +31,8 @@ pub type LogFile {
   stat: io.Stat,
   // An open file can still be read after it's deleted.
   handle: io.File?,
+  format: Format = :plain,
+  unpacker: Unpacker? = none,
   // Fingerprints of its prefixes, which hold until it's truncated.
   remembered: List<Fingerprint> = [],
   // A stretch with no newline, so that a long unfinished line isn't searched again and again.
@@ -76,10 +82,18 @@ pub fn LogFile.mark_deleted(edit self) {
 
 pub fn LogFile.is_current(self) -> Bool { @is_live and not @is_deleted }
 
+pub fn LogFile.is_compressed(self) -> Bool { @format is not :plain }
+
 pub fn LogFile.is_open(self) -> Bool { @handle is not none }
 
 // The file is opened again if it has to be read.
-pub fn LogFile.close(edit self) { @handle = none }
+pub fn LogFile.close(edit self) { (@handle, @unpacker) = (none, none) }
+
+pub fn LogFile.mark_known(edit self) {
+  // Identifying it left an unpacker behind, and a backlog of files would each hold on to one.
+  if @is_new { @unpacker = none }
+  @is_new = false
+}
 
 // Takes in what has been written since the last look.
 pub fn LogFile.refresh(edit self) {
@@ -94,7 +108,15 @@ pub fn LogFile.refresh(edit self) {
 
   count = min(stat.size, tail_size)
   @tail = Tail { end: stat.size, bytes: Fingerprint.of(@read_stored(stat.size - count, count)) }
-  (@stat, @size, @changed_at) = (stat, stat.size, Clock.monotonic())
+  @format = compression.format_of(@read_stored(0, min(stat.size, compression.magic_size)))
+  size: Size? = match @format {
+    :plain => stat.size
+    :gzip => @unpack((edit unpacker, handle) => unpacker.measure(handle))
+    :unsupported => none
+  }
+
+  (@stat, @changed_at) = (stat, Clock.monotonic())
+  (@size, @is_unreadable) = (size else 0, size is none)
 }
 
 // Whether the file has only been appended to since the last look.
@@ -114,7 +136,7 @@ pub fn LogFile.confirm_size(self) {
 // Makes the next fingerprint read every byte again.
 pub fn LogFile.forget_contents(edit self) {
   @remembered.clear()
-  @unbroken = (0, 0)
+  (@unbroken, @unpacker) = ((0, 0), none)
 }
 
 pub fn LogFile.is_quiet(self, linger: Duration) -> Bool {
@@ -130,14 +152,20 @@ pub fn LogFile.age(self) -> names.Age {
   names.Age { name: @name, is_live: @is_current(), modified: @stat.modified, born: @id.born }
 }
 
-// Whether this file is known to have been there before the other was born.
+// Whether this log is known to have been there before the other file was born. A compressed file is
+// born late, but keeps the time of its log's last write.
 pub fn LogFile.predates(self, other: LogFile) -> Bool {
-  @id.born is some(first) and other.id.born is some(second) and first < second
+  existed_by = if @is_compressed() { @stat.modified.to_nanos() } else { @id.born }
+  existed_by is some(first) and other.id.born is some(second) and first < second
 }
 
 // Returns the bytes from `at` toward `end`, a chunk at most.
 pub fn LogFile.read(edit self, at: Size, end: Size) -> List<u8> {
-  require at <= end <= @size
+  require at < end <= @size
+
+  if @is_compressed() {
+    return @unpack((edit unpacker, handle) => unpacker.read(handle, at, end))
+  }
 
   @read_stored(at, min(end - at, chunk_size))
 }
@@ -170,6 +198,14 @@ pub fn LogFile.may_have_line(edit self, at: Size) -> Bool {
 fn LogFile.read_stored(edit self, at: Size, count: Size) -> List<u8> {
   if @handle is none { @handle = open_same(@path, @stat) }
   @handle?.read_exact(at, count) else fail io.error(@path, :changed)
+}
+
+fn LogFile.unpack<T: Owned>(edit self, use: fn(edit Unpacker, io.File) -> T fails io.Error) -> T {
+  if @handle is none { @handle = open_same(@path, @stat) }
+  var unpacker = @unpacker.take() else Unpacker.new()
+  unpacked = use(edit unpacker, @handle else panic("the file was just opened"))
+  @unpacker = unpacker
+  unpacked
 }
 
 // Returns the fingerprint of the first `size` bytes.

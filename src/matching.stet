@@ -41,14 +41,7 @@ pub fn Matching.new(
     tuning,
   }
 
-  has_new_file = files.any(file => file.is_new)
-  for at, edit file in files {
-    // A new file is a sign of rotation, so the live one's tail isn't trusted to speak for all of
-    // it.
-    if file.is_live and has_new_file { file.forget_contents() }
-    matching.recognize(edit file, at)
-  }
-
+  for at, edit file in files { matching.recognize(edit file, at) }
   for at in 0..files.size {
     is_spare = matching.history.spares.any(spare => spare.file == files[at].id)
     if matching.log_in(at) is none and not is_spare { matching.identify(trail, edit files, at) }
@@ -146,8 +139,15 @@ fn may_be_copy(files: [LogFile], at: Size, original: Size) -> Bool {
 
 fn is_prefix(edit files: [LogFile], short: Size, long: Size) -> Bool {
   if files[short].size > files[long].size { return false }
-  contents = files[short].whole()
-  files[long].starts_with(contents)
+
+  // Most files differ early, so this compares ever longer prefixes.
+  var size: Size = 128
+  loop {
+    size = min(size * 32, files[short].size)
+    prefix = files[short].fingerprint(size)
+    if not files[long].starts_with(prefix) { return false }
+    if size == files[short].size { return true }
+  }
 }
 
 // A copy's original may be about to be truncated. So the copy is only written off once it's quiet,
@@ -233,9 +233,11 @@ fn Matching.may_take_over(
 
 fn Matching.hand_over(edit self, index: Size, files: [LogFile], at: Size) {
   file = files[at]
-  is_certain = @is_past_banner(@history.logs[index].archived.size)
+  is_past_banner = @is_past_banner(@history.logs[index].archived.size)
   edit log = @history.logs[index]
-  if log.whole is not none and not is_certain { log.doubt(:lookalike) }
+  was_just_compressed =
+    file.is_compressed() and log.gone_since is none and not log.name.ends_with(".gz")
+  if log.whole is not none and not (is_past_banner or was_just_compressed) { log.doubt(:lookalike) }
   if file.is_live { log.doubt(:copied) }
   (log.file, log.seen, log.is_copy) = (file.id, file.tail, not file.is_live)
   @holders[log.number] = at
@@ -270,6 +272,7 @@ fn Matching.find_remnant(self, trail: Trail, edit file: LogFile) -> Fingerprint 
 
 // With no time of birth to go by, it's a copy unless the log before it is still in its own file.
 fn Matching.was_never_live(self, files: [LogFile], file: LogFile) -> Bool {
+  if file.is_compressed() { return true }
   if file.id.born is not none {
     return files.any(live => live.is_current() and live.predates(file))
   }

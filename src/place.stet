@@ -27,7 +27,7 @@ pub data Tail { end: Size = 0, bytes: Fingerprint = Fingerprint {} }
 pub data Generation {
   number: Int,
   file: FileId,
-  // The file's latest name, which is only for messages.
+  // The file's latest name.
   name: Text,
   // The part that's in the archive.
   archived: Fingerprint = Fingerprint {},
@@ -53,7 +53,13 @@ pub fn Generation.doubt(edit self, gap: Gap) { @pending_gap = @pending_gap else 
 pub data Spare { file: FileId, contents: Fingerprint }
 
 // One turbine's logs, oldest first.
-pub data History { logs: List<Generation> = [], spares: List<Spare> = [], last_number: Int = 0 }
+pub data History {
+  logs: List<Generation> = [],
+  spares: List<Spare> = [],
+  // The unreadable files for which a gap has been admitted.
+  unreadable: List<FileId> = [],
+  last_number: Int = 0,
+}
 
 // Each turbine's history, by the name of its folder.
 pub type Place = Map<Text, History>

@@ -12,6 +12,7 @@ pub table Gap | message: Str {
   lost        | "the log was deleted or truncated, and no copy was found"
   copied      | "the log was replaced by a copy, so anything written after the copy was made is gone"
   lookalike   | "a file was taken for one already read, but may be another log that starts alike"
+  unreadable  | "a compressed file is damaged, or isn't gzip"
 }
 
 // Returns a name as the archive shows it, where it mustn't end a field or a record.

@@ -31,9 +31,21 @@ pub fn Turbine.advance(edit self, archive: Archive) -> Progress {
   @folder.look()
   tag = records.escape(@name)
   history = archive.place.get(@name) else History {}
+
+  // A file that's still being compressed may hold the next lines.
+  is_compressing = @folder.files.any(file => {
+    file.is_unreadable and not history.unreadable.has(file.id) and not file.is_quiet(@tuning.linger)
+  })
+
+  if is_compressing {
+    @folder.confirm()
+    return Progress { batch: [], history, status: :waiting }
+  }
+
   trail = Trail { archive, tag }
   var matching = Matching.new(history, trail, edit @folder.files, @tuning, @is_restart)
   var pass = Pass { tag, linger: @tuning.linger }
+  pass.admit_unreadable(edit matching.history, @folder.files)
   status = pass.read_logs(edit matching, edit @folder.files)
   @folder.confirm()
   @is_restart = false
@@ -66,6 +78,17 @@ claim every is_quiet: Bool { ending(true, is_quiet) != :finish }
 claim every has_writer: Bool? { ending(has_writer, true) != :hold_newer_logs }
 
 type Pass { tag: Text, linger: Duration, batch: List<u8> = [] }
+
+// Such a file has no place among the logs, so its gap has the log number 0.
+fn Pass.admit_unreadable(edit self, edit history: History, files: [LogFile]) {
+  admitted = replace(edit history.unreadable, [])
+  for file in files {
+    if not file.is_unreadable { continue }
+    history.unreadable.push(file.id)
+    if admitted.has(file.id) { continue }
+    records.add_gap(edit @batch, Origin { tag: @tag, log: 0, offset: 0 }, :unreadable, file.name)
+  }
+}
 
 fn Pass.read_logs(edit self, edit matching: Matching, edit files: [LogFile]) -> Status {
   for index in 0..matching.history.logs.size {

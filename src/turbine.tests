@@ -1,7 +1,8 @@
+import gzip
 import io
 import system { FakeDisk, FakeLog }
 import tasks
-import ./controller { Births, append, delete, duplicate, rename, summarize, truncate }
+import ./controller { Births, append, compress, delete, duplicate, rename, summarize, truncate }
 
 with Fs, Disk, FileInfo, FileControl = FakeDisk.new(), Log = FakeLog.new()
 
@@ -227,4 +228,49 @@ test "a log that loses only its end isn't archived again" with FileInfo = Births
   truncate("wt.log")
   append("wt.log", "B\nlong line\nc\n")
   expect follower.settle() == "<lost> c"
+}
+
+test "a log isn't read again when it's compressed" with FileInfo = Births {} {
+  var follower = following("B\na\nha")
+  rename("wt.log", "wt.log.1")
+  append("wt.log", "B\n")
+  before = if each(false, true) { follower.pass() } else { "" }
+  compress("wt.log.1")
+  expect before + follower.settle() == "ha… B"
+  follower.restart()
+  expect follower.settle() == ""
+}
+
+test "a restart finds what it missed in compressed files" with FileInfo = Births {} {
+  var follower = following("B\na\n")
+  follower.restart()
+  for (rest, name) in [("b\n", "wt.log.2"), ("B\nc\n", "wt.log.1")] {
+    append("wt.log", rest)
+    rename("wt.log", name)
+    compress(name)
+  }
+
+  append("wt.log", "B\nd\n")
+  expect follower.settle() == "b <copied> B c <copied> B d"
+}
+
+test "newer lines wait for a file that's still being compressed" with FileInfo = Births {} {
+  var follower = following("B\na\n")
+  packed = gzip.compress("B\na\nb\n")
+  append("wt.log.1.gz", packed[..12])
+  truncate("wt.log")
+  append("wt.log", "B\nc\n")
+  expect follower.passes(2, 1s) == ""
+  append("wt.log.1.gz", packed[12..])
+  expect follower.pass() == "b <copied> B c"
+}
+
+test "a file that can't be unpacked is admitted as a gap, once" with FileInfo = Births {} {
+  var follower = following("B\n")
+  packed = gzip.compress("B\nz\n")
+  append("wt.log.1.z", if each(false, true) { packed[..12] } else { "BZh91AY&SY".bytes })
+  append("wt.log", "a\n")
+  expect follower.settle() == "<unreadable> a"
+  follower.restart()
+  expect follower.settle() == ""
 }
