@@ -91,7 +91,7 @@ pub fn Archive.commit(edit self) {
 }
 
 // Commits, and records that the last batch is durable, so that the next run doesn't write it again.
-pub fn Archive.close(take self) {
+pub fn Archive.settle(edit self) {
   @commit()
   save(@folder, Checkpoint { place: @place, archive_size: @file.size })
 }

@@ -11,7 +11,7 @@ fn count_to_three() {
     archive.commit()
   }
 
-  archive.close()
+  archive.settle()
 }
 
 test "each batch lands once, whenever the power fails" {

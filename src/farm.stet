@@ -1,6 +1,9 @@
 // Gives each turbine its turns, and commits what they find.
+import file_watch { TreeWatch }
 import io
+import system
 import tasks
+import unix
 import ./archive { Archive }
 import ./matching { Tuning }
 import ./names
@@ -12,10 +15,15 @@ const batch_size = 4 << 20
 // The rest between rounds, unless a turbine is behind.
 const pause = 25ms
 
+// How often records are committed, and every turbine is looked at. The kernel doesn't report every
+// write, such as one from another machine, or to a deleted file.
+const sweep_interval = 500ms
+
 pub type Farm {
   top: Path,
   tuning: Tuning,
   archive: Archive,
+  watch: TreeWatch? = none,
   turbines: Map<Text, Turbine> = Map(),
   // The turbines to look at in the next round.
   due: Set<Text> = Set(),
@@ -30,9 +38,54 @@ pub fn Farm.new(top: Path, take archive: Archive, tuning: Tuning) -> Farm {
 // Gathers what's there now. Returns false if some turbine couldn't be read.
 pub fn Farm.catch_up(take self) -> Bool {
   @sweep()
-  while not @due.is_empty() { @run_round() }
-  (take @archive).close()
-  @troubles.is_empty()
+  while not (@due.is_empty() or tasks.is_canceled()) { @run_round() }
+  is_complete = @troubles.is_empty()
+  @close()
+  is_complete
+}
+
+// Gathers lines as they're written, until the task is canceled.
+pub fn Farm.follow(take self) {
+  // The watch begins before the first look, so that nothing falls between the two.
+  { @watch = file_watch.watch_tree(@top, []) } catch e { @stop_watching(e) }
+  while not tasks.is_canceled() {
+    @sweep() catch io.Error { reason: :canceled, .. } { break }
+    next_sweep = Clock.monotonic() + sweep_interval
+    while Clock.monotonic() < next_sweep and not tasks.is_canceled() {
+      @await_changes(if @due.is_empty() { next_sweep - Clock.monotonic() } else { 1ms })
+      @run_round()
+    }
+
+    @commit()
+  }
+
+  @close()
+}
+
+// A signal to stop doesn't interrupt a save.
+fn Farm.commit(edit self) { tasks.uncanceled(forever, () => @archive.commit()) }
+
+fn Farm.close(take self) { tasks.uncanceled(forever, () => @archive.settle()) }
+
+fn Farm.await_changes(edit self, time: Duration) {
+  edit watch = @watch else {
+    _ = tasks.sleep(time)
+    return
+  }
+
+  changes = tasks.limit_waits(time, () => watch.next()) catch e { return @stop_watching(e) }
+  for change in changes else [] { @note(change) }
+}
+
+fn Farm.stop_watching(edit self, cause: io.Error) {
+  @watch = none
+  if not tasks.is_canceled() { Log.line("follower: can't watch, so only polling: {cause}") }
+}
+
+fn Farm.note(edit self, change: unix.Change) {
+  path = system.decode_file_name(change.name)
+  (name, _) = path.cut('/')
+  if @turbines.has(name) { @due.add(name) }
 }
 
 // Finds any new turbines, and makes them all due. One whose folder has gone may have a gap to
@@ -52,10 +105,11 @@ fn Farm.sweep(edit self) {
 fn Farm.run_round(edit self) {
   var is_behind = false
   for name in replace(edit @due, Set()) {
+    if tasks.is_canceled() { return }
     status = @visit(name)
     if status is not :caught_up { @due.add(name) }
     if status is :behind { is_behind = true }
-    if @archive.batch.size >= batch_size { @archive.commit() }
+    if @archive.batch.size >= batch_size { @commit() }
   }
 
   if not is_behind { _ = tasks.sleep(pause) }

@@ -1,14 +1,17 @@
 // These tests run the real main on a simulated machine.
 import file_details
 import tasks
-import server/scenarios { CommandResult, power_loss, read_file, run_command, write_file }
+import server/scenarios {
+  CommandResult, becomes_true, main_host, power_loss, read_file, run_command, start_command, wait,
+  write_file,
+}
 import ./controller { append, rename, summarize }
 
 with scenarios
 
 fn on_farm(scene: fn()) { scenarios.run(main, autostart: false, scene) }
 
-fn gather() -> CommandResult { run_command("farm out --banner-bytes 2") }
+fn gather() -> CommandResult { run_command("farm out --once --banner-bytes 2") }
 
 fn archived() -> Text { summarize(read_file("out/archive.tsv") else "") }
 
@@ -63,5 +66,35 @@ test "a missing farm, or an archive inside it, is refused" {
     expect gather().exit_code == 1 and read_file("out/archive.tsv") is none
     append("wt.log", "a\n")
     expect run_command("farm farm/out").exit_code == 2
+  })
+}
+
+test "a running follower picks up new lines and new turbines, and saves them when it's stopped" {
+  on_farm(() => {
+    append("wt.log", "a\n")
+    follower = start_command("farm out")
+    expect becomes_true(1s, () => archived() == "a")
+    expect gather().stderr.contains("another follower")
+    write_file("farm/T2/wt.log", "b\n")
+    expect becomes_true(2s, () => archived() == "a b")
+
+    // Only the watch can be this quick.
+    append("wt.log", "c\n")
+    wait(60ms)
+    follower.signal(:term)
+    expect follower.wait_for_exit(1s) == 0 and follower.stderr() == ""
+    expect archived() == "a b c"
+  })
+}
+
+test "a follower that can't watch polls" {
+  on_farm(() => {
+    append("wt.log", "a\n")
+    main_host().edit_disk(disk => { disk.max_watches = 0 })
+    follower = start_command("farm out")
+    wait(1s)
+    append("wt.log", "b\n")
+    expect becomes_true(2s, () => archived() == "a b")
+    expect follower.stderr().contains("only polling")
   })
 }
