@@ -1,13 +1,12 @@
 // Gives each turbine its turns, and commits what they find.
-import file_watch { TreeWatch }
 import io
 import system
 import tasks
-import unix
 import ./archive { Archive }
 import ./matching { Tuning }
 import ./names
 import ./turbine { Status, Turbine }
+import ./watcher
 
 // Records are committed early if this many bytes of them are waiting.
 const batch_size = 4 << 20
@@ -23,7 +22,6 @@ pub type Farm {
   top: Path,
   tuning: Tuning,
   archive: Archive,
-  watch: TreeWatch? = none,
   turbines: Map<Text, Turbine> = Map(),
   // The turbines to look at in the next round.
   due: Set<Text> = Set(),
@@ -36,23 +34,20 @@ pub fn Farm.new(top: Path, take archive: Archive, tuning: Tuning) -> Farm {
 }
 
 // Gathers what's there now. Returns false if some turbine couldn't be read.
-pub fn Farm.catch_up(take self) -> Bool {
+pub fn Farm.catch_up(edit self) -> Bool {
   @sweep()
   while not (@due.is_empty() or tasks.is_canceled()) { @run_round() }
-  is_complete = @troubles.is_empty()
   @close()
-  is_complete
+  @troubles.is_empty()
 }
 
 // Gathers lines as they're written, until the task is canceled.
-pub fn Farm.follow(take self) {
-  // The watch begins before the first look, so that nothing falls between the two.
-  { @watch = file_watch.watch_tree(@top, []) } catch e { @stop_watching(e) }
+pub fn Farm.follow(edit self) {
   while not tasks.is_canceled() {
     @sweep() catch io.Error { reason: :canceled, .. } { break }
     next_sweep = Clock.monotonic() + sweep_interval
     while Clock.monotonic() < next_sweep and not tasks.is_canceled() {
-      @await_changes(if @due.is_empty() { next_sweep - Clock.monotonic() } else { 1ms })
+      @note(watcher.Inbox.drain())
       @run_round()
     }
 
@@ -65,27 +60,15 @@ pub fn Farm.follow(take self) {
 // A signal to stop doesn't interrupt a save.
 fn Farm.commit(edit self) { tasks.uncanceled(forever, () => @archive.commit()) }
 
-fn Farm.close(take self) { tasks.uncanceled(forever, () => @archive.settle()) }
+fn Farm.close(edit self) { tasks.uncanceled(forever, () => @archive.settle()) }
 
-fn Farm.await_changes(edit self, time: Duration) {
-  edit watch = @watch else {
-    _ = tasks.sleep(time)
-    return
+fn Farm.note(edit self, reports: watcher.Reports) {
+  for name, edit followed in @turbines {
+    if reports.are_some_lost { followed.folder.removals.lose_reports() }
+    removed = reports.changed.get(name) else continue
+    for file in removed { followed.folder.removals.report(file) }
+    @due.add(name)
   }
-
-  changes = tasks.limit_waits(time, () => watch.next()) catch e { return @stop_watching(e) }
-  for change in changes else [] { @note(change) }
-}
-
-fn Farm.stop_watching(edit self, cause: io.Error) {
-  @watch = none
-  if not tasks.is_canceled() { Log.line("follower: can't watch, so only polling: {cause}") }
-}
-
-fn Farm.note(edit self, change: unix.Change) {
-  path = system.decode_file_name(change.name)
-  (name, _) = path.cut('/')
-  if @turbines.has(name) { @due.add(name) }
 }
 
 // Finds any new turbines, and makes them all due. One whose folder has gone may have a gap to

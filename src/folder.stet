@@ -5,17 +5,25 @@
 import io
 import ./log_file { LogFile }
 import ./names
+import ./removals { Removals }
 
 // `files` is oldest first, and includes deleted ones that are still open.
-pub type Folder { path: Path, pub files: List<LogFile> = [], listing: List<io.WalkEntry> = [] }
+pub type Folder {
+  path: Path,
+  pub files: List<LogFile> = [],
+  pub removals: Removals,
+  listing: List<io.WalkEntry> = [],
+}
 
-pub fn Folder.new(path: Path) -> Folder { Folder { path } }
+pub fn Folder.new(path: Path) -> Folder { Folder { path, removals: Removals.new() } }
 
 pub fn Folder.look(edit self) {
   @listing = list_logs(@path)
   all_names = @listing.map(entry => entry.name)
   for edit file in @files {
-    if not @listing.any(entry => file.is_same(entry.stat)) { file.mark_deleted() }
+    if file.is_deleted or @listing.any(entry => file.is_same(entry.stat)) { continue }
+    file.mark_deleted()
+    @removals.see(file.name)
   }
 
   @files.retain(file => file.is_open() or not file.is_deleted)

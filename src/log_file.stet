@@ -75,10 +75,7 @@ pub fn LogFile.found_at(edit self, listed: io.WalkEntry, is_live: Bool) {
   (@name, @path, @is_live, @is_deleted) = (listed.name, listed.path, is_live, false)
 }
 
-pub fn LogFile.mark_deleted(edit self) {
-  if not @is_deleted { @changed_at = Clock.monotonic() }
-  @is_deleted = true
-}
+pub fn LogFile.mark_deleted(edit self) { (@is_deleted, @changed_at) = (true, Clock.monotonic()) }
 
 pub fn LogFile.is_current(self) -> Bool { @is_live and not @is_deleted }
 

@@ -4,9 +4,11 @@
 import cli
 import io
 import sockets
+import tasks
 import ./archive { Archive }
 import ./farm { Farm }
 import ./matching { Tuning }
+import ./watcher
 
 // Follows wind turbine logs through their rotations, and gathers their lines into one archive.
 data Options {
@@ -30,12 +32,12 @@ fn run(top: Path, out: Path, tuning: Tuning, once: Bool) -> u8 {
 
   _ = io.list_names(top)  // A mistyped FARM shouldn't leave an empty archive behind.
 
-  farm = Farm.new(top, Archive.open(out), tuning)
+  var farm = Farm.new(top, Archive.open(out), tuning)
   if once {
     return if farm.catch_up() { 0 } else { 1 }
   }
 
-  farm.follow()
+  tasks.cancel_when(() => farm.follow(), () => watcher.run(top))
   0
 }
 

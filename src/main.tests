@@ -2,10 +2,10 @@
 import file_details
 import tasks
 import server/scenarios {
-  CommandResult, becomes_true, main_host, power_loss, read_file, run_command, start_command, wait,
-  write_file,
+  CommandResult, becomes_true, main_host, power_loss, read_file, remove_file, run_command,
+  start_command, wait, write_file,
 }
-import ./controller { append, rename, summarize }
+import ./controller { append, delete, rename, summarize }
 
 with scenarios
 
@@ -96,5 +96,25 @@ test "a follower that can't watch polls" {
     append("wt.log", "b\n")
     expect becomes_true(2s, () => archived() == "a b")
     expect follower.stderr().contains("only polling")
+  })
+}
+
+test "a log that comes and goes while the follower is held up is admitted as a gap" {
+  on_farm(() => {
+    append("wt.log", "a\n")
+    _ = start_command("farm out --linger 1s")
+    wait(1s)
+    delete("wt.log")
+    append("wt.log", "b\n")
+    expect becomes_true(3s, () => archived() == "a b")
+
+    main_host().pause(1s)
+    for line in ["c\n", "d\n"] {
+      delete("wt.log")
+      append("wt.log", line)
+    }
+
+    wait(5s)
+    expect archived() == "a b <missed> d"
   })
 }

@@ -3,7 +3,9 @@
 // Contents that run past any banner settle that alone. Shorter ones could be two logs that start
 // alike, so then the files' identities, names and ages have to agree as well.
 import ./log_file { LogFile }
+import ./names
 import ./place { Fingerprint, Generation, History, Spare }
+import ./records { Gap }
 import ./trail { Trail }
 
 // A log whose file has gone is remembered for this many rotations, in case the file comes back.
@@ -247,6 +249,7 @@ fn Matching.begin_log(edit self, trail: Trail, edit files: [LogFile], at: Size) 
   kept = @find_remnant(trail, edit files[at])
   file = files[at]
   is_copy = not file.is_live and @was_never_live(files, file)
+  pending_gap: Gap? = if @may_skip_a_log(files, file) { :missed } else { none }
   @history.last_number += 1
   @history.logs.push(Generation {
     number: @history.last_number,
@@ -256,6 +259,7 @@ fn Matching.begin_log(edit self, trail: Trail, edit files: [LogFile], at: Size) 
     records_from: trail.archive.end(),
     skipped: kept,
     seen: file.tail,
+    pending_gap,
     is_copy,
   })
 
@@ -268,6 +272,19 @@ fn Matching.find_remnant(self, trail: Trail, edit file: LogFile) -> Fingerprint 
   log = @history.logs.last_where(known => known.file == file.id) else return Fingerprint {}
   kept = trail.overlap(log, edit file).lines
   if @is_past_banner(kept.size) { kept } else { Fingerprint {} }
+}
+
+// Whether a log may have been deleted between the latest known one and this new file.
+fn Matching.may_skip_a_log(self, files: [LogFile], file: LogFile) -> Bool {
+  // If the latest log has no file, it has a gap of its own.
+  previous = files[@holders.get(@history.last_number) else return false]
+
+  // Old files are being cleared away, and the follower is more than one rotation behind.
+  if previous.is_deleted { return not file.is_live }
+
+  before = names.counter(previous.name) else return false
+  if names.counter(file.name) is some(after) { return (before - after).abs() > 1 }
+  before > 1 and not files.any(other => names.counter(other.name) == before - 1)
 }
 
 // With no time of birth to go by, it's a copy unless the log before it is still in its own file.

@@ -61,5 +61,11 @@ pub data History {
   last_number: Int = 0,
 }
 
+// The gap comes before the next log, or in the latest one if there's no next.
+pub fn History.miss_log_after(edit self, number: Int) {
+  next = @logs.find_where(log => log.number > number) else (@logs.size - 1)
+  if edit @logs.get(next) is some(log) { log.doubt(:missed) }
+}
+
 // Each turbine's history, by the name of its folder.
 pub type Place = Map<Text, History>

@@ -17,7 +17,7 @@ pub type Status = caught_up | waiting | behind
 // The records and the history have to be committed together.
 pub data Progress { batch: List<u8>, history: History, status: Status }
 
-pub type Turbine { name: Text, folder: Folder, tuning: Tuning, is_restart: Bool = true }
+pub type Turbine { name: Text, pub folder: Folder, tuning: Tuning, is_restart: Bool = true }
 
 pub fn Turbine.new(name: Str, path: Path, tuning: Tuning) -> Turbine {
   Turbine { name, folder: Folder.new(path), tuning }
@@ -44,10 +44,12 @@ pub fn Turbine.advance(edit self, archive: Archive) -> Progress {
 
   trail = Trail { archive, tag }
   var matching = Matching.new(history, trail, edit @folder.files, @tuning, @is_restart)
+  if @folder.removals.may_have_missed_one() { matching.history.miss_log_after(history.last_number) }
   var pass = Pass { tag, linger: @tuning.linger }
   pass.admit_unreadable(edit matching.history, @folder.files)
   status = pass.read_logs(edit matching, edit @folder.files)
   @folder.confirm()
+  @folder.removals.settle()
   @is_restart = false
 
   for at, edit file in @folder.files {

@@ -274,3 +274,14 @@ test "a file that can't be unpacked is admitted as a gap, once" with FileInfo = 
   follower.restart()
   expect follower.settle() == ""
 }
+
+test "a hole in the rotated files' numbers is admitted as a gap" with FileInfo = Births {} {
+  var follower = following("B\na\n")
+  follower.restart()
+  rename("wt.log", "wt.log.3")
+  append("wt.log", "B\nb\n")
+  (name, expected) = each(("wt.log.1", "<missed> B b B c"), ("wt.log.2", "B b <missed> B c"))
+  rename("wt.log", name)
+  append("wt.log", "B\nc\n")
+  expect follower.settle() == expected
+}
