@@ -21,9 +21,9 @@ pub fn Folder.look(edit self) {
   @listing = list_logs(@path)
   all_names = @listing.map(entry => entry.name)
   for edit file in @files {
-    if file.is_deleted or @listing.any(entry => file.is_same(entry.stat)) { continue }
+    if file.is_deleted or @listing.any(entry => file.is_same(entry)) { continue }
     file.mark_deleted()
-    @removals.see(file.name)
+    @removals.see()
   }
 
   @files.retain(file => file.is_open() or not file.is_deleted)
@@ -31,7 +31,7 @@ pub fn Folder.look(edit self) {
   // Live names come last, so that a file with two names goes by its live one.
   for entry in @listing.sorted_by(entry => names.is_live(entry.name, all_names)) {
     is_live = names.is_live(entry.name, all_names)
-    if edit @files.first_where(file => file.is_same(entry.stat)) is some(known) {
+    if edit @files.first_where(file => file.is_same(entry)) is some(known) {
       known.found_at(entry, is_live)
     } else {
       @files.push(LogFile.open(entry, is_live))

@@ -66,8 +66,9 @@ fn open_same(path: Path, expected: io.Stat) -> io.File {
 }
 
 // Once a file is closed, another can get its inode, so then any difference makes it a new one.
-pub fn LogFile.is_same(self, listed: io.Stat) -> Bool {
-  if @handle is none { @stat == listed } else { @stat.is_same_file(listed) }
+pub fn LogFile.is_same(self, listed: io.WalkEntry) -> Bool {
+  if @is_open() { return @stat.is_same_file(listed.stat) }
+  @stat == listed.stat and (listed.name == @name or not names.is_live(listed.name, []))
 }
 
 pub fn LogFile.found_at(edit self, listed: io.WalkEntry, is_live: Bool) {
@@ -146,7 +147,19 @@ pub fn LogFile.has_writer(self) -> Bool? {
 }
 
 pub fn LogFile.age(self) -> names.Age {
-  names.Age { name: @name, is_live: @is_current(), modified: @stat.modified, born: @id.born }
+  stage: names.Stage = match (@is_live, @is_deleted) {
+    (true, false) => :live
+    (false, true) => :expired
+    else => :past
+  }
+
+  names.Age {
+    name: @name,
+    stage,
+    is_compressed: @is_compressed(),
+    modified: @stat.modified,
+    born: @id.born,
+  }
 }
 
 // Whether this log is known to have been there before the other file was born. A compressed file is

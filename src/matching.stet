@@ -35,7 +35,6 @@ pub fn Matching.new(
   trail: Trail,
   edit files: [LogFile],
   tuning: Tuning,
-  is_restart: Bool,
 ) -> Matching {
   var matching = Matching {
     history: History { ..history, spares: [] },
@@ -45,16 +44,19 @@ pub fn Matching.new(
 
   for at, edit file in files { matching.recognize(edit file, at) }
   for at in 0..files.size {
-    is_spare = matching.history.spares.any(spare => spare.file == files[at].id)
-    if matching.log_in(at) is none and not is_spare { matching.identify(trail, edit files, at) }
+    if not matching.is_known(files, at) { matching.identify(trail, edit files, at) }
   }
 
-  matching.note_sightings(files, is_restart)
+  matching.note_sightings(files)
   matching
 }
 
 pub fn Matching.log_in(self, at: Size) -> read Generation? {
   @history.logs.first_where(log => @holders.get(log.number) == at)
+}
+
+fn Matching.is_known(self, files: [LogFile], at: Size) -> Bool {
+  @log_in(at) is not none or @history.spares.any(spare => spare.file == files[at].id)
 }
 
 fn Matching.is_past_banner(self, size: Size) -> Bool { size > @tuning.banner_size }
@@ -68,7 +70,17 @@ fn Matching.recognize(edit self, edit file: LogFile, at: Size) {
 
   // Nobody appends to a copy, but the next rotation may write another log over it.
   if log.is_copy and file.tail != log.seen { return }
+  is_still_live = file.is_live and log.number == @history.last_number
+  if may_be_reborn(log, file, @tuning) and not is_still_live { return }
   if file.starts_with(log.archived) { @holders[log.number] = at }
+}
+
+// Whether this could be another file, which got the log's inode while the follower didn't hold it.
+fn may_be_reborn(log: Generation, file: LogFile, tuning: Tuning) -> Bool {
+  if file.id.born is not none or log.archived.size > tuning.banner_size { return false }
+  if log.seen.end > tuning.banner_size and file.still_has(log.seen) { return false }
+  looks_different = file.tail != log.seen or (file.is_live and file.name != log.name)
+  log.gone_since is not none or (file.is_new and looks_different)
 }
 
 fn Matching.recognize_spare(edit self, edit file: LogFile) -> Bool {
@@ -88,15 +100,15 @@ fn Matching.identify(edit self, trail: Trail, edit files: [LogFile], at: Size) {
 
   if @find_moved(edit files, at) is some(index) { return @hand_over(index, files, at) }
   if not files[at].is_live and @recognize_spare(edit files[at]) { return }
-  if @find_original(edit files, at) is some(original) {
-    return @set_aside(edit files, at, original)
-  }
-
   if @find_outrun(trail, edit files[at]) is some(index) {
     return @end_at_copy(index, edit files[at])
   }
 
-  if @find_continued(edit files, at) is some(index) { return @hand_over(index, files, at) }
+  if @find_original(edit files, at) is some(original) {
+    return @set_aside(edit files, at, original)
+  }
+
+  if @find_continued(edit files, at) is some(index) { return @continue_in(index, edit files, at) }
   @begin_log(trail, edit files, at)
 }
 
@@ -104,38 +116,64 @@ fn Matching.identify(edit self, trail: Trail, edit files: [LogFile], at: Size) {
 // alike are told apart by their order.
 fn Matching.may_inherit(self, log: Generation, files: [LogFile], at: Size) -> Bool {
   if @holders.has(log.number) { return false }
-  if @is_past_banner(log.archived.size) { return true }
-  not files[at].is_live and @holders.all((number, holder) => holder > at or number < log.number)
+  @is_past_banner(log.archived.size) or (not files[at].is_live and @is_in_order(log, files, at))
+}
+
+// Whether no later log is in an older file than the one at `at`.
+fn Matching.is_in_order(self, log: Generation, files: [LogFile], at: Size) -> Bool {
+  // A deleted file's last name may be out of date, so its place doesn't count.
+  @holders.all((number, holder) => number <= log.number or holder > at or files[holder].is_deleted)
 }
 
 // Finds a log that has lost its file, and of which this file is an exact copy.
 fn Matching.find_moved(self, edit files: [LogFile], at: Size) -> Size? {
   for index, log in @history.logs {
-    if @may_inherit(log, files, at) and files[at].consists_of(log.whole else log.archived) {
-      return index
-    }
+    contents = log.whole else log.archived
+    if @holders.has(log.number) or not files[at].consists_of(contents) { continue }
+    if @may_inherit(log, files, at) { return index }
+    if not (files[at].is_live or starts_another(edit files, at, contents)) { return index }
   }
 
   none
+}
+
+// Whether a file besides the one at `at` has this start, which suggests that it's a banner.
+fn starts_another(edit files: [LogFile], at: Size, start: Fingerprint) -> Bool {
+  for other, edit file in files {
+    if other != at and file.starts_with(start) { return true }
+  }
+
+  false
 }
 
 // Finds another file of which this one is a copy, or the start of a copy.
 fn Matching.find_original(self, edit files: [LogFile], at: Size) -> Size? {
   for other in reverse 0..files.size {
     // Two files mustn't each be set aside for the other.
-    if other <= at and @log_in(other) is none { continue }
-    if not (@is_past_banner(files[at].size) or may_be_copy(files, at, other)) { continue }
+    if other <= at and not @is_known(files, other) { continue }
+    if not @is_known(files, other) and yields_to(files[other], files[at]) { continue }
+    if not (@is_past_banner(files[at].size) or @may_be_copy(files, at, other)) { continue }
     if is_prefix(edit files, at, other) { return other }
   }
 
   none
 }
 
+// Of a deleted file and its full copy, the copy is the one to read, since its name gives its place.
+fn yields_to(file: LogFile, other: LogFile) -> Bool {
+  file.is_deleted and not other.is_deleted and not other.is_live and file.size == other.size
+}
+
 // A file that was there before the live one may have been live itself. A later one never was.
-fn may_be_copy(files: [LogFile], at: Size, original: Size) -> Bool {
+fn Matching.may_be_copy(self, files: [LogFile], at: Size, original: Size) -> Bool {
   file = files[at]
+  if yields_to(file, files[original]) { return true }
   if file.is_live { return false }
-  if files[original].is_deleted { return not file.predates(files[original]) }
+  if files[original].is_deleted {
+    if @log_in(original) is some(log) and not @is_in_order(log, files, at) { return false }
+    return not file.predates(files[original])
+  }
+
   not files.any(live => live.is_current() and file.predates(live))
 }
 
@@ -202,8 +240,7 @@ fn Matching.find_continued(self, edit files: [LogFile], at: Size) -> Size? {
     is_possible = if @holders.get(log.number) is some(holder) {
       @may_take_over(log, edit files, at, holder)
     } else {
-      @may_inherit(log, files, at)
-        and (not log.is_copy or log.file == files[at].id or @is_past_banner(log.archived.size))
+      @may_inherit(log, files, at) and @may_have_more(log, files, at)
     }
 
     if is_possible and files[at].starts_with(log.archived) { matches.push(index) }
@@ -215,6 +252,19 @@ fn Matching.find_continued(self, edit files: [LogFile], at: Size) -> Size? {
   })
 }
 
+// Whether a longer file is likelier to be more of this log than another log that starts alike.
+fn Matching.may_have_more(self, log: Generation, files: [LogFile], at: Size) -> Bool {
+  if @is_past_banner(log.archived.size) { return true }
+
+  // Old logs are deleted first, so this one went before any later one did.
+  if @holders.any((number, holder) => number > log.number and files[holder].is_deleted) {
+    return false
+  }
+
+  // A copy that was read to its end was all of its log.
+  not log.is_copy or log.whole is none or log.file == files[at].id
+}
+
 // Whether the file at `at`, which isn't a prefix of the log's `holder`, has the better claim to it.
 fn Matching.may_take_over(
   self,
@@ -224,7 +274,8 @@ fn Matching.may_take_over(
   holder: Size,
 ) -> Bool {
   // The live file only seems to hold the log still, if it was truncated and has a new banner.
-  is_rotation = files[holder].is_current() and may_be_copy(files, at, holder)
+  may_be_truncated = files[holder].is_current() or not files[holder].still_has(log.seen)
+  is_rotation = may_be_truncated and not (files[at].is_live or files[at].predates(files[holder]))
   if not (is_rotation or @is_past_banner(log.archived.size)) { return false }
   if not is_prefix(edit files, holder, at) { return is_rotation }
 
@@ -233,22 +284,40 @@ fn Matching.may_take_over(
   true
 }
 
+// If another file starts in the same way, this one may be a later log, and the known one's end
+// lost.
+fn Matching.continue_in(edit self, index: Size, edit files: [LogFile], at: Size) {
+  archived = copy @history.logs[index].archived
+  if not @is_past_banner(archived.size) and starts_another(edit files, at, archived) {
+    @history.logs[index].doubt(:lookalike)
+  }
+
+  @hand_over(index, files, at)
+}
+
 fn Matching.hand_over(edit self, index: Size, files: [LogFile], at: Size) {
   file = files[at]
+  is_in_order = @is_in_order(@history.logs[index], files, at)
   is_past_banner = @is_past_banner(@history.logs[index].archived.size)
   edit log = @history.logs[index]
   was_just_compressed =
     file.is_compressed() and log.gone_since is none and not log.name.ends_with(".gz")
-  if log.whole is not none and not (is_past_banner or was_just_compressed) { log.doubt(:lookalike) }
+  if log.whole is not none and not (is_past_banner or (was_just_compressed and is_in_order)) {
+    log.doubt(:lookalike)
+  }
+
   if file.is_live { log.doubt(:copied) }
-  (log.file, log.seen, log.is_copy) = (file.id, file.tail, not file.is_live)
+  if log.file != file.id or log.is_copy or not file.still_has(log.seen) {
+    (log.file, log.seen, log.is_copy) = (file.id, file.tail, not file.is_live)
+  }
+
   @holders[log.number] = at
 }
 
 fn Matching.begin_log(edit self, trail: Trail, edit files: [LogFile], at: Size) {
   kept = @find_remnant(trail, edit files[at])
   file = files[at]
-  is_copy = not file.is_live and @was_never_live(files, file)
+  is_copy = not file.is_live and is_taken_for_copy(files, file)
   pending_gap: Gap? = if @may_skip_a_log(files, file) { :missed } else { none }
   @history.last_number += 1
   @history.logs.push(Generation {
@@ -287,17 +356,14 @@ fn Matching.may_skip_a_log(self, files: [LogFile], file: LogFile) -> Bool {
   before > 1 and not files.any(other => names.counter(other.name) == before - 1)
 }
 
-// With no time of birth to go by, it's a copy unless the log before it is still in its own file.
-fn Matching.was_never_live(self, files: [LogFile], file: LogFile) -> Bool {
-  if file.is_compressed() { return true }
-  if file.id.born is not none {
-    return files.any(live => live.is_current() and live.predates(file))
-  }
-
-  @history.logs.last() is some(previous) and (previous.is_copy or not @holders.has(previous.number))
+// For a rotated file that was never seen live. With no time of birth, it has to count as a copy.
+fn is_taken_for_copy(files: [LogFile], file: LogFile) -> Bool {
+  file.is_compressed()
+    or file.id.born is none
+    or files.any(live => live.is_current() and live.predates(file))
 }
 
-fn Matching.note_sightings(edit self, files: [LogFile], is_restart: Bool) {
+fn Matching.note_sightings(edit self, files: [LogFile]) {
   latest = @history.last_number
   for edit log in @history.logs {
     at = @holders.get(log.number) else {
@@ -307,10 +373,7 @@ fn Matching.note_sightings(edit self, files: [LogFile], is_restart: Bool) {
 
     file = files[at]
     if not file.still_has(log.seen) { log.doubt(:lost) }
-
-    // With no time of birth, a new file that got the same inode and banner would look just so.
-    may_be_reborn = is_restart and file.id.born is none and log.seen.end <= @tuning.banner_size
-    if may_be_reborn and file.tail != log.seen { log.doubt(:lookalike) }
+    if may_be_reborn(log, file, @tuning) { log.doubt(:lookalike) }
     (log.name, log.seen, log.gone_since) = (file.name, file.tail, none)
   }
 

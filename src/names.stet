@@ -29,16 +29,18 @@ fn is_stamped(name: Str, original: Str) -> Bool {
   name != original and stamp.get(0) is some('.' | '-' | '_')
 }
 
-// The evidence of when a file had its turn as the log.
-pub data Age { name: Str, is_live: Bool, modified: FileTime, born: Int? }
+// From oldest to newest. A rotated file that has been deleted is `expired`.
+pub type Stage = expired | past | live
 
-// The live log comes last. Among the others, each clue can mislead: a late writer touches an old
-// file, compression gives it a new birth, and some controllers count upward. So any two clues
+// The evidence of when a file had its turn as the log.
+pub data Age { name: Str, stage: Stage, is_compressed: Bool, modified: FileTime, born: Int? }
+
+// Within a stage, each clue can mislead: a late writer touches an old
+// file, so does a careless compressor, and some controllers count upward. So any two clues
 // outvote the third.
 pub fn is_older(a: Age, b: Age) -> Bool {
-  if a.is_live != b.is_live { return b.is_live }
-  by_birth = if a.born is some(first) and b.born is some(second) { vote(first, second) } else { 0 }
-  4 * vote(a.modified, b.modified) + 3 * vote_by_name(a.name, b.name) + 2 * by_birth > 0
+  if a.stage != b.stage { return Int(a.stage) < Int(b.stage) }
+  4 * vote(a.modified, b.modified) + 3 * vote_by_name(a.name, b.name) + 2 * vote_by_birth(a, b) > 0
 }
 
 type Vote = Int where -1 <= it <= 1
@@ -47,8 +49,16 @@ fn vote<T: Ordered>(a: T, b: T) -> Vote {
   if a < b { 1 } else if b < a { -1 } else { 0 }
 }
 
+// Compression gives a file a new birth, but it's done to the older files first.
+fn vote_by_birth(a: Age, b: Age) -> Vote {
+  if a.is_compressed != b.is_compressed { return vote(b.is_compressed, a.is_compressed) }
+  if a.born is some(first) and b.born is some(second) { vote(first, second) } else { 0 }
+}
+
 // A higher counter is older, as logrotate has it, and so is an earlier date.
 fn vote_by_name(a: Str, b: Str) -> Vote {
+  if is_stamped(a, b) { return 1 }
+  if is_stamped(b, a) { return -1 }
   if counter(a) is some(first) and counter(b) is some(second) { return vote(second, first) }
   vote(a, b)
 }

@@ -23,7 +23,13 @@ test counter {
 }
 
 fn rotated(name: Str, modified: Int, born: Int?) -> Age {
-  Age { name, is_live: false, modified: FileTime.from_seconds(modified), born }
+  Age {
+    name,
+    stage: :past,
+    is_compressed: name.ends_with(".gz"),
+    modified: FileTime.from_seconds(modified),
+    born,
+  }
 }
 
 fn expect_order(older: Age, newer: Age) {
@@ -33,6 +39,7 @@ fn expect_order(older: Age, newer: Age) {
 test "one misleading clue doesn't change the order" {
   expect_order(rotated("wt.log.2", 9, 1), rotated("wt.log.1", 5, 2))  // A late writer.
   expect_order(rotated("wt.log.2.gz", 1, 9), rotated("wt.log.1", 5, 2))
+  expect_order(rotated("wt.log.2.gz", 9, 9), rotated("wt.log.1", 5, 2))
   expect_order(rotated("wt.log.1", 1, none), rotated("wt.log.2", 5, none))
 }
 
@@ -42,5 +49,5 @@ test "names decide when the times are equal" {
 }
 
 test "the live log is last, whatever the clock did" {
-  expect_order(rotated("wt.log.1", 9, 9), Age { ..rotated("wt.log", 1, 1), is_live: true })
+  expect_order(rotated("wt.log.1", 9, 9), Age { ..rotated("wt.log", 1, 1), stage: :live })
 }

@@ -61,10 +61,12 @@ pub data History {
   last_number: Int = 0,
 }
 
-// The gap comes before the next log, or in the latest one if there's no next.
+// The missed log could belong before any of the later ones. If there are none, the latest has the
+// gap.
 pub fn History.miss_log_after(edit self, number: Int) {
-  next = @logs.find_where(log => log.number > number) else (@logs.size - 1)
-  if edit @logs.get(next) is some(log) { log.doubt(:missed) }
+  for edit log in @logs {
+    if log.number > number or log.number == @last_number { log.doubt(:missed) }
+  }
 }
 
 // Each turbine's history, by the name of its folder.

@@ -10,7 +10,7 @@ pub type Kind = line | fragment | gap
 // Why lines may be gone.
 pub table Gap | message: Str {
   lost        | "the log was deleted or truncated, and no copy was found"
-  copied      | "the log was replaced by a copy, so anything written after the copy was made is gone"
+  copied      | "if anything was written after this file was copied from the log, it's gone"
   missed      | "a whole log may have come and gone unseen before this one"
   lookalike   | "a file was taken for one already read, but may be another log that starts alike"
   unreadable  | "a compressed file is damaged, or isn't gzip"

@@ -2,27 +2,36 @@
 // removals than the follower saw.
 import ./names
 
-// `balance` is below zero while the reports of removals that were seen are still on their way.
-pub type Removals { balance: Int = 0, has_seen_one: Bool = false, are_reports_lost: Bool = false }
+// Some files go without a report, as when they're moved away. So one isn't expected for ever.
+const report_delay = 2s
+
+pub type Removals {
+  // This is below zero while the reports of removals that were seen are still on their way.
+  balance: Int = 0,
+  last_seen: MonotonicTime? = none,
+  are_reports_lost: Bool = false,
+}
 
 pub fn Removals.new() -> Removals { Removals {} }
 
 pub fn Removals.report(edit self, name: Str) {
-  if names.is_log(name) and names.is_live(name, []) { @balance += 1 }
+  if names.is_log(name) { @balance += 1 }
 }
 
-pub fn Removals.lose_reports(edit self) { (@balance, @are_reports_lost) = (max(@balance, 0), true) }
+pub fn Removals.lose_reports(edit self) { @are_reports_lost = true }
 
-pub fn Removals.see(edit self, name: Str) {
-  if names.is_live(name, []) { (@balance, @has_seen_one) = (@balance - 1, true) }
-}
+pub fn Removals.see(edit self) { (@balance, @last_seen) = (@balance - 1, Clock.monotonic()) }
 
 // Ask this after a look.
 pub fn Removals.may_have_missed_one(self) -> Bool {
-  @balance > 0 or (@are_reports_lost and @has_seen_one)
+  @balance > 0 or (@are_reports_lost and @last_seen is not none)
 }
 
 // Call this once any gap has been admitted.
 pub fn Removals.settle(edit self) {
-  self = Removals { balance: if @are_reports_lost { 0 } else { min(@balance, 0) } }
+  expects_more = @balance < 0
+    and not @are_reports_lost
+    and @last_seen is some(seen)
+    and Clock.monotonic() - seen < report_delay
+  if not expects_more { self = Removals {} }
 }

@@ -17,7 +17,7 @@ pub type Status = caught_up | waiting | behind
 // The records and the history have to be committed together.
 pub data Progress { batch: List<u8>, history: History, status: Status }
 
-pub type Turbine { name: Text, pub folder: Folder, tuning: Tuning, is_restart: Bool = true }
+pub type Turbine { name: Text, pub folder: Folder, tuning: Tuning }
 
 pub fn Turbine.new(name: Str, path: Path, tuning: Tuning) -> Turbine {
   Turbine { name, folder: Folder.new(path), tuning }
@@ -26,7 +26,7 @@ pub fn Turbine.new(name: Str, path: Path, tuning: Tuning) -> Turbine {
 // Reads on from the archive's place. Fails with `changed` if a rotation got in the way.
 pub fn Turbine.advance(edit self, archive: Archive) -> Progress {
   // Nothing that was read during a rotation is passed on.
-  claim if succeeds { Folder.confirm returned _ }
+  claim if succeeds and not result.batch.is_empty() { Folder.confirm returned _ }
 
   @folder.look()
   tag = records.escape(@name)
@@ -37,26 +37,22 @@ pub fn Turbine.advance(edit self, archive: Archive) -> Progress {
     file.is_unreadable and not history.unreadable.has(file.id) and not file.is_quiet(@tuning.linger)
   })
 
-  if is_compressing {
-    @folder.confirm()
-    return Progress { batch: [], history, status: :waiting }
-  }
+  if is_compressing { return Progress { batch: [], history, status: :waiting } }
 
   trail = Trail { archive, tag }
-  var matching = Matching.new(history, trail, edit @folder.files, @tuning, @is_restart)
+  var matching = Matching.new(history, trail, edit @folder.files, @tuning)
   if @folder.removals.may_have_missed_one() { matching.history.miss_log_after(history.last_number) }
   var pass = Pass { tag, linger: @tuning.linger }
   pass.admit_unreadable(edit matching.history, @folder.files)
   status = pass.read_logs(edit matching, edit @folder.files)
   @folder.confirm()
   @folder.removals.settle()
-  @is_restart = false
 
   for at, edit file in @folder.files {
     is_needed = if matching.log_in(at) is some(log) {
       log.whole is none
     } else {
-      not file.is_quiet(@tuning.linger)
+      not (file.is_deleted or file.is_quiet(@tuning.linger))
     }
 
     if not is_needed { file.close() }

@@ -144,14 +144,16 @@ fn copy_and_truncate(to: Str) {
 
 test "a log is finished from its copy, though the live file has the same inode and banner"
     with FileInfo = Births {} {
-  var follower = following(each("B\n", "B\nolder line\n"))
+  // A banner alone can't show that the oldest copy is of the log that was being read.
+  (start, doubt) = each(("B\n", "<lookalike> "), ("B\nz\n", ""), ("B\nolder line\n", ""))
+  var follower = following(start)
   if each(false, true) { follower.restart() }
   append("wt.log", "a\n")
   copy_and_truncate("wt.log.2")
   append("wt.log", "B\nb\n")
   copy_and_truncate("wt.log.1")
   append("wt.log", "B\nc\n")
-  expect follower.pass() == "a <copied> B b <copied> B c"
+  expect follower.pass() == "{doubt}a <copied> B b <copied> B c"
   expect follower.settle() == ""
 }
 

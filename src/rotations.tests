@@ -1,0 +1,237 @@
+// Plays random writes, rotations and kills, and checks the archive against what was written.
+import gzip
+import io
+import system { FakeDisk, FakeLog }
+import tasks
+import ./archive { Archive }
+import ./controller {
+  Births, append, compress, delete, duplicate, path, rename, summarize, truncate,
+}
+import ./matching { Tuning }
+import ./turbine { Turbine }
+
+with Fs, Disk, FileInfo, FileControl = FakeDisk.new(), Log = FakeLog.new()
+
+type Style = rename | copy_and_truncate | delete
+type Step = write | rotate | compress | expire | change_style | look | linger | commit | kill
+
+// Each log is the banner, B, and then lines that count up through all of the logs.
+type Controller {
+  style: Style,
+  // Whether a log can be found with nothing but its banner.
+  has_bare_banners: Bool,
+  lines: Int = 0,
+  banners: Int = 0,
+  // The extension of each rotated file, newest first.
+  rotated: List<Text> = [],
+  is_about_to_truncate: Bool = false,
+  // The removals that the kernel has yet to report.
+  removed: List<Text> = [],
+}
+
+fn Controller.name(self, at: Int) -> Text { "wt.log.{at + 1}{@rotated[at]}" }
+
+fn Controller.write(edit self) {
+  @lines += 1
+  append("wt.log", "{@lines}\n")
+}
+
+fn Controller.remove(edit self, name: Str) {
+  delete(name)
+  @removed.push(name)
+}
+
+fn Controller.begin_log(edit self) {
+  append("wt.log", "B\n")
+  @banners += 1
+  if not @has_bare_banners { @write() }
+}
+
+// A copy and its truncation are two steps, so that anything can come between them.
+fn Controller.rotate(edit self) {
+  if replace(edit @is_about_to_truncate, false) {
+    truncate("wt.log")
+  } else if @style is :delete {
+    @remove("wt.log")
+  } else {
+    for at in reverse 0..@rotated.size { rename(@name(at), "wt.log.{at + 2}{@rotated[at]}") }
+    @rotated.insert(0, "")
+    @is_about_to_truncate = @style is :copy_and_truncate
+    if @is_about_to_truncate { return duplicate("wt.log", "wt.log.1") }
+    rename("wt.log", "wt.log.1")
+  }
+
+  @begin_log()
+}
+
+fn Controller.take_step(edit self, step: Step) {
+  is_idle = not @is_about_to_truncate
+  match step {
+    :write => @write()
+    :rotate => @rotate()
+    :compress if is_idle => if @rotated.find_last_where(suffix => suffix == "") is some(at) {
+      compress(@name(at))
+      @removed.push(@name(at))
+      @rotated[at] = ".gz"
+    }
+    :expire if is_idle and not @rotated.is_empty() => {
+      @remove(@name(@rotated.size - 1))
+      _ = @rotated.pop()
+    }
+    :change_style => @style = Style.all[(Int(@style) + 1) % Style.all.size]
+    else => {}
+  }
+}
+
+fn Controller.surviving_lines(self) -> List<Int> {
+  var contents = io.read(path("wt.log"))
+  for at, suffix in @rotated {
+    stored = io.read(path(@name(at)))
+    contents.extend(if suffix == "" { stored } else { gzip.decompress(stored) })
+  }
+
+  contents.words().filter_map(word => word.to_int())
+}
+
+// A rename and then a deletion, both unseen, leave just what a rename alone does. No follower could
+// admit that gap, so this one gets a look before each change of style.
+fn script(steps: [Step]) -> List<Step> {
+  var all: List<Step> = [:look, :commit]
+  for step in steps {
+    if step is :change_style { all.extend([Step.look, :commit]) }
+    all.push(step)
+  }
+
+  all + [Step.look, :linger, :look, :linger, :look, :look, :commit]
+}
+
+// Returns a summary of the archive.
+fn play(edit writer: Controller, is_banner_known: Bool, steps: [Step]) -> Text {
+  tuning = Tuning { linger: 5s, banner_size: if is_banner_known { 2 } else { 1000 } }
+  var archive: Archive? = none, is_running = false
+  var follower = Turbine.new("T1", "farm/T1", tuning)
+  writer.begin_log()
+  for step in script(steps) {
+    if archive is none { archive = Archive.open("out") }
+    edit open = archive else panic("it was just opened")
+    match step {
+      :look => {
+        is_running = true
+        progress = follower.advance(open)
+        open.add("T1", progress.batch, progress.history)
+      }
+      :linger => _ = tasks.sleep(5s)
+      :commit => open.commit()
+      :kill => (is_running, archive, follower) = (false, none, Turbine.new("T1", "farm/T1", tuning))
+      else => {
+        writer.take_step(step)
+        for name in replace(edit writer.removed, []) {
+          if is_running { follower.folder.removals.report(name) }
+        }
+      }
+    }
+  }
+
+  summarize(io.read("out/archive.tsv"))
+}
+
+fn expect_once_in_order(writer: Controller, summary: Str) {
+  landed = summary.words().filter_map(word => word.to_int())
+  expect landed.is_sorted() and Set.of(landed).size == landed.size
+  expect writer.surviving_lines().all(number => landed.has(number))
+  expect summary.count("B") <= writer.banners
+}
+
+fn expect_gaps_in_place(writer: Controller, summary: Str) {
+  var last = 0, is_after_gap = false
+  for word in summary.words() {
+    if word.starts_with("<") { is_after_gap = true }
+    number = word.to_int() else continue
+    expect number == last + 1 or is_after_gap
+    (last, is_after_gap) = (number, false)
+  }
+
+  expect last == writer.lines or is_after_gap
+}
+
+fn expect_no_silent_loss(writer: Controller, summary: Str) {
+  expect summary.contains("<") or summary.words().count() == writer.lines + writer.banners
+}
+
+test "every line lands once and in order, or is gone and has a gap in its place" (
+  style: Style,
+  steps: List<Step>,
+  is_banner_known: Bool,
+  has_births: Bool,
+) {
+  var writer = Controller { style, has_bare_banners: false }
+  summary = with FileInfo = Births { are_kept: has_births } {
+    play(edit writer, is_banner_known, steps)
+  }
+
+  expect_once_in_order(writer, summary)
+  expect_gaps_in_place(writer, summary)
+  expect_no_silent_loss(writer, summary)
+}
+
+test "logs that are only a banner cause no repeats, and no loss that could have been noticed" (
+  style: Style,
+  steps: List<Step>,
+  is_banner_known: Bool,
+  has_births: Bool,
+) {
+  var writer = Controller { style, has_bare_banners: true }
+  summary = with FileInfo = Births { are_kept: has_births } {
+    play(edit writer, is_banner_known, steps)
+  }
+
+  expect_once_in_order(writer, summary)
+
+  // A rotation that leaves the same banner in the same inode shows only by a birth or a copy.
+  if has_births and not steps.has(:expire) { expect_no_silent_loss(writer, summary) }
+}
+
+test "renames alone never leave a gap" (steps: List<Step>, is_banner_known: Bool) {
+  var writer = Controller { style: :rename, has_bare_banners: true }
+  harmless = steps.filter(step => step is not :compress | :expire | :change_style)
+  summary = with FileInfo = Births {} { play(edit writer, is_banner_known, harmless) }
+  expect not summary.contains("<")
+}
+
+// Each line is a style and then steps, which generated runs once found a fault with.
+const past_failures = """
+  rename kill rotate change_style write compress rotate
+  delete rotate change_style kill write change_style rotate
+  delete write rotate write change_style kill rotate
+  rename rotate rotate compress
+  rename write rotate change_style change_style rotate compress
+  copy_and_truncate rotate write change_style rotate change_style compress
+  delete rotate change_style change_style rotate change_style rotate rotate
+  rename rotate expire change_style change_style rotate rotate
+  delete rotate change_style change_style rotate change_style change_style rotate rotate
+  delete rotate change_style rotate rotate rotate expire expire kill rotate expire rotate expire rotate
+  delete kill rotate change_style write rotate expire write rotate compress
+  copy_and_truncate rotate change_style change_style rotate compress rotate compress rotate compress
+  copy_and_truncate write rotate write change_style rotate compress look expire
+  delete rotate change_style rotate linger rotate write change_style rotate rotate
+  copy_and_truncate write rotate look rotate compress
+  delete rotate look rotate change_style kill rotate
+  copy_and_truncate rotate change_style rotate change_style rotate rotate rotate compress compress change_style compress kill
+  copy_and_truncate rotate change_style change_style rotate rotate expire rotate compress
+  rename rotate look write rotate expire write rotate
+  copy_and_truncate rotate rotate write rotate change_style rotate change_style rotate look compress compress
+  copy_and_truncate rotate write look rotate change_style change_style rotate
+  """
+
+test "sequences that once went wrong" {
+  words = past_failures.lines()[each(0..past_failures.lines().size)].words().list()
+  style = Style.from_name(words[0]) else panic("no such style")
+  steps = words[1..].map(word => Step.from_name(word) else panic("no such step"))
+  var writer = Controller { style, has_bare_banners: each(false, true) }
+  summary = with FileInfo = Births { are_kept: each(false, true) } {
+    play(edit writer, false, steps)
+  }
+
+  expect_once_in_order(writer, summary)
+  if not writer.has_bare_banners { expect_gaps_in_place(writer, summary) }
+}
