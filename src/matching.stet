@@ -80,7 +80,7 @@ fn may_be_reborn(log: Generation, file: LogFile, tuning: Tuning) -> Bool {
   if file.id.born is not none or log.archived.size > tuning.banner_size { return false }
   if log.seen.end > tuning.banner_size and file.still_has(log.seen) { return false }
   looks_different = file.tail != log.seen or (file.is_live and file.name != log.name)
-  log.gone_since is not none or (file.is_new and looks_different)
+  log.gone_since is not none or (file.is_new and (log.was_deleted or looks_different))
 }
 
 fn Matching.recognize_spare(edit self, edit file: LogFile) -> Bool {
@@ -374,7 +374,8 @@ fn Matching.note_sightings(edit self, files: [LogFile]) {
     file = files[at]
     if not file.still_has(log.seen) { log.doubt(:lost) }
     if may_be_reborn(log, file, @tuning) { log.doubt(:lookalike) }
-    (log.name, log.seen, log.gone_since) = (file.name, file.tail, none)
+    (log.name, log.seen) = (file.name, file.tail)
+    (log.was_deleted, log.gone_since) = (file.is_deleted, none)
   }
 
   @history.logs.retain(log => {

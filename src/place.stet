@@ -43,6 +43,8 @@ pub data Generation {
   is_copy: Bool = false,
   // All that it held when it was finished. After that, its file can go without leaving a gap.
   whole: Fingerprint? = none,
+  // Whether its file had no name when it was last seen.
+  was_deleted: Bool = false,
   // If its file has gone, the turbine's `last_number` at that time.
   gone_since: Int? = none,
 }
