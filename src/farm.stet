@@ -27,6 +27,8 @@ pub type Farm {
   due: Set<Text> = Set(),
   // The latest failure of each turbine that can't be read, so that it's only logged once.
   troubles: Map<Text, io.Error> = Map(),
+  // The files and links at the top of the farm that have been logged.
+  ignored: Set<Text> = Set(),
 }
 
 pub fn Farm.new(top: Path, take archive: Archive, tuning: Tuning) -> Farm {
@@ -74,9 +76,18 @@ fn Farm.note(edit self, reports: watcher.Reports) {
 // Finds any new turbines, and makes them all due. One whose folder has gone may have a gap to
 // admit.
 fn Farm.sweep(edit self) {
-  folders = io.list(@top).filter(entry => entry.stat.kind is :folder | :link)
-  for name in folders.map(entry => entry.name) + @archive.place.keys() {
-    if names.is_hidden(name) { continue }
+  var found = @archive.place.keys()
+  for entry in io.list(@top) {
+    if names.is_hidden(entry.name) { continue }
+    if entry.stat.kind is :folder {
+      found.push(entry.name)
+    } else if not @ignored.has(entry.name) {
+      @ignored.add(entry.name)
+      Log.line("follower: ignoring {entry.name}, which isn't a turbine's folder")
+    }
+  }
+
+  for name in found {
     if not @turbines.has(name) {
       @turbines[name] = Turbine.new(name, "{@top}/{name}", @tuning)
     }

@@ -48,7 +48,14 @@ pub fn Folder.look(edit self) {
   // Newest first. A writer finishes one log before it starts the next, so every line in the view
   // then has all the earlier ones with it.
   @sort()
-  for at in reverse 0..@files.size { @files[at].refresh() }
+  for at in reverse 0..@files.size {
+    @files[at].refresh() catch e {
+      // Over NFS, deleting a file makes it unreadable for good, even while it's open here.
+      if not @files[at].is_deleted or e.reason is :changed | :canceled { fail e }
+      _ = @files.remove(at)
+    }
+  }
+
   @sort()
 }
 

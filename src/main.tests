@@ -1,11 +1,12 @@
 // These tests run the real main on a simulated machine.
 import file_details
+import sim
 import tasks
 import server/scenarios {
   CommandResult, becomes_true, main_host, power_loss, read_file, remove_file, run_command,
   start_command, wait, write_file,
 }
-import ./controller { append, delete, rename, summarize }
+import ./controller { append, delete, duplicate, rename, summarize, truncate }
 
 with scenarios
 
@@ -116,5 +117,45 @@ test "a log that comes and goes while the follower is held up is admitted as a g
 
     wait(5s)
     expect archived() == "a b <missed> d"
+  })
+}
+
+test "a link to a turbine's folder isn't a second turbine" {
+  on_farm(() => {
+    append("wt.log", "a\n")
+    file_details.make_symlink("T1", "farm/alias")
+    expect gather().stderr.contains("ignoring alias") and archived() == "a"
+  })
+}
+
+test "a rotation can come between any two of the follower's file operations" {
+  on_farm(() => {
+    append("wt.log", "B\na\n")
+    expect gather().exit_code == 0
+    append("wt.log", "b\n")
+    (operation, is_copied) = (each(1..=100), each(false, true))
+    (_, rotation) = sim.pause_at_file_operation(
+      operation,
+      1m,
+      () => gather(),
+      _ => {
+        {
+          if is_copied {
+            duplicate("wt.log", "wt.log.1")
+            truncate("wt.log")
+          } else {
+            rename("wt.log", "wt.log.1")
+          }
+
+          append("wt.log", "B\nc\nd\ne\n")
+        } catch e {
+          panic("the rotation failed: {e}")
+        }
+      },
+    )
+    if operation == 100 { expect rotation is none }  // So no operation was left out.
+    if rotation is none { return }
+    expect gather().exit_code == 0
+    expect archived() == if is_copied { "B a b <copied> B c d e" } else { "B a b B c d e" }
   })
 }

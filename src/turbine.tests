@@ -287,3 +287,11 @@ test "a hole in the rotated files' numbers is admitted as a gap" with FileInfo =
   append("wt.log", "B\nc\n")
   expect follower.settle() == expected
 }
+
+test "a deleted file that can no longer be read leaves a gap, and holds nothing up"
+    with FileInfo = Births {} {
+  var follower = following("B\na\n")
+  delete("wt.log")
+  Disk.read_at.answer_next(:failed(:other))
+  expect follower.pass() == "<lost>"
+}
