@@ -1,5 +1,5 @@
 #!/bin/sh
-# Gathers a backlog of LINES lines, with a gzipped part and a 30 MB line, and then a wide farm.
+# Gathers a backlog, with a gzipped part and a 30 MB line, and then a wide farm.
 set -e
 lines=${LINES_TO_WRITE:-3000000}
 
