@@ -379,6 +379,7 @@ fn Matching.note_sightings(edit self, files: [LogFile]) {
   }
 
   @history.logs.retain(log => {
-    log.whole is none or latest - (log.gone_since else latest) < rotations_remembered
+    has_work_left = log.whole is none or log.pending_gap is not none
+    has_work_left or latest - (log.gone_since else latest) < rotations_remembered
   })
 }
