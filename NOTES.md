@@ -24,7 +24,7 @@
 - If a rotation splits a line between two files, the first part is a fragment, and the second is the new log's first line.
 - Where Linux won't say whether a file has a writer, as for a deleted file, another user's or one on NFS, it's finished once a newer log has begun and it has been quiet for `--linger`. A deleted file isn't read after that.
 - Zero bytes at the start of a log are skipped, since a writer that keeps its position leaves them after a truncation.
-- A `lookalike` gap for a copy is written once the copy has been quiet for `--linger`, so it may follow later lines. An `unreadable` gap has the log number 0.
+- A `lookalike` gap for a copy is written once the copy has been quiet for `--linger`, or its original has gone, so it may follow later lines. An `unreadable` gap has the log number 0.
 - On a disk with no times of birth, a rotated file that was never seen live counts as a copy, and so has a `copied` gap. So does a gzipped one on any disk.
 - A log whose file has gone is remembered for 16 rotations. If it comes back later than that, it's read again.
 - Hidden files, lost+found and symbolic links are ignored. A turbine whose folder is renamed is a new turbine.

@@ -98,7 +98,16 @@ fn Matching.identify(edit self, trail: Trail, edit files: [LogFile], at: Size) {
   // Even an empty live file is a log, since it may be filled and deleted before the next look.
   if files[at].size == 0 and not files[at].is_live { return }
 
-  if @find_moved(edit files, at) is some(index) { return @hand_over(index, files, at) }
+  if @find_moved(edit files, at) is some(index) {
+    // A log that went from under its live name may have been truncated since this copy was made.
+    log = @history.logs[index]
+    if log.was_deleted and names.is_live(log.name, []) {
+      return @continue_in(index, edit files, at)
+    }
+
+    return @hand_over(index, files, at)
+  }
+
   if not files[at].is_live and @recognize_spare(edit files[at]) { return }
   if @find_outrun(trail, edit files[at]) is some(index) {
     return @end_at_copy(index, edit files[at])

@@ -236,3 +236,10 @@ test "sequences that once went wrong" {
   expect_once_in_order(writer, summary)
   if not writer.has_bare_banners { expect_gaps_in_place(writer, summary) }
 }
+
+test "a banner that's copied, written again and deleted isn't lost silently"
+    with FileInfo = Births {} {
+  var writer = Controller { style: :copy_and_truncate, has_bare_banners: true }
+  summary = play(edit writer, false, [:rotate, :rotate, :change_style, :compress, :rotate])
+  expect summary == "B B <lookalike>"
+}
