@@ -59,7 +59,18 @@ pub fn Folder.look(edit self) {
   @sort()
 }
 
-fn Folder.sort(edit self) { @files.sort_with((a, b) => names.is_older(a.age(), b.age())) }
+fn Folder.sort(edit self) {
+  @files.sort_with((a, b) => names.is_older(a.age(), b.age()))
+
+  // A live file may have been deleted several rotations ago, and only its time says how many.
+  for from in 0..@files.size {
+    if not (@files[from].is_live and @files[from].is_deleted) { continue }
+    modified = @files[from].age().modified
+    earlier = @files[..from].find_last_where(file => file.age().modified <= modified)
+    file = @files.remove(from)
+    @files.insert(if earlier is some(at) { at + 1 } else { 0 }, file)
+  }
+}
 
 // Fails with `changed` if a file was created, renamed, deleted or truncated since the look.
 pub fn Folder.confirm(edit self) {

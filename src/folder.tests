@@ -1,4 +1,5 @@
 import system { FakeDisk }
+import tasks
 import ./controller { append, delete, rename, truncate }
 
 with Fs, Disk, FileInfo, FileControl = FakeDisk.new()
@@ -46,4 +47,13 @@ test "a truncation is noticed even if the file has grown back" {
   append("wt.log", each("b\n", "b\nc\n"))
   folder.look()
   expect not folder.files[0].starts_with(before)
+}
+
+test "a deleted live file goes before the logs that were written after it" {
+  var folder = folder_with("a\n")
+  delete("wt.log")
+  _ = tasks.sleep(1s)
+  append("wt.log.1.gz", "b\n")
+  folder.look()
+  expect folder.files.map(file => file.name) == ["wt.log", "wt.log.1.gz"]
 }

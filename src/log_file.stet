@@ -147,15 +147,10 @@ pub fn LogFile.has_writer(self) -> Bool? {
 }
 
 pub fn LogFile.age(self) -> names.Age {
-  stage: names.Stage = match (@is_live, @is_deleted) {
-    (true, false) => :live
-    (false, true) => :expired
-    else => :past
-  }
-
   names.Age {
     name: @name,
-    stage,
+    is_live: @is_live,
+    is_deleted: @is_deleted,
     is_compressed: @is_compressed(),
     modified: @stat.modified,
     born: @id.born,

@@ -29,18 +29,35 @@ fn is_stamped(name: Str, original: Str) -> Bool {
   name != original and stamp.get(0) is some('.' | '-' | '_')
 }
 
-// From oldest to newest. A rotated file that has been deleted is `expired`.
-pub type Stage = expired | past | live
+// The evidence of when a file had its turn as the log. A deleted file has the last name that was
+// seen.
+pub data Age {
+  name: Str,
+  is_live: Bool = false,
+  is_deleted: Bool = false,
+  is_compressed: Bool,
+  modified: FileTime,
+  born: Int?,
+}
 
-// The evidence of when a file had its turn as the log.
-pub data Age { name: Str, stage: Stage, is_compressed: Bool, modified: FileTime, born: Int? }
+// Rotated files that have been cleared away come first, and the live log last.
+table stage(is_live: Bool, is_deleted: Bool) -> Int {
+  false | true  => 0
+  false | false => 1
+  true  | true  => 2
+  true  | false => 3
+}
 
-// Within a stage, each clue can mislead: a late writer touches an old
-// file, so does a careless compressor, and some controllers count upward. So any two clues
-// outvote the third.
+// Within a stage, each clue can mislead: a late writer touches an old file, so does a careless
+// compressor, and some controllers count upward. So any two clues outvote the third.
 pub fn is_older(a: Age, b: Age) -> Bool {
-  if a.stage != b.stage { return Int(a.stage) < Int(b.stage) }
-  4 * vote(a.modified, b.modified) + 3 * vote_by_name(a.name, b.name) + 2 * vote_by_birth(a, b) > 0
+  by_stage = vote(stage(a.is_live, a.is_deleted), stage(b.is_live, b.is_deleted))
+  if by_stage != 0 { return by_stage > 0 }
+
+  // A deleted file may have been renamed first, so only its time counts.
+  by_time = vote(a.modified, b.modified)
+  if (a.is_deleted or b.is_deleted) and by_time != 0 { return by_time > 0 }
+  4 * by_time + 3 * vote_by_name(a.name, b.name) + 2 * vote_by_birth(a, b) > 0
 }
 
 type Vote = Int where -1 <= it <= 1

@@ -25,7 +25,6 @@ test counter {
 fn rotated(name: Str, modified: Int, born: Int?) -> Age {
   Age {
     name,
-    stage: :past,
     is_compressed: name.ends_with(".gz"),
     modified: FileTime.from_seconds(modified),
     born,
@@ -49,5 +48,5 @@ test "names decide when the times are equal" {
 }
 
 test "the live log is last, whatever the clock did" {
-  expect_order(rotated("wt.log.1", 9, 9), Age { ..rotated("wt.log", 1, 1), stage: :live })
+  expect_order(rotated("wt.log.1", 9, 9), Age { ..rotated("wt.log", 1, 1), is_live: true })
 }

@@ -204,6 +204,7 @@ const past_failures = """
   delete rotate change_style kill write change_style rotate
   delete write rotate write change_style kill rotate
   rename rotate rotate compress
+  delete rotate change_style write change_style rotate rotate write rotate change_style rotate rotate compress
   delete rotate write look linger look rotate change_style change_style write rotate rotate
   rename write rotate change_style change_style rotate compress
   copy_and_truncate rotate write change_style rotate change_style compress
