@@ -159,3 +159,51 @@ test "a rotation can come between any two of the follower's file operations" {
     expect archived() == if is_copied { "B a b <copied> B c d e" } else { "B a b B c d e" }
   })
 }
+
+// Rewrites a file in place, and returns what the next run adds to the archive.
+fn gather_after(name: Str, contents: Str) -> Text {
+  before = archived().size
+  append(name, "")
+  truncate(name)
+  append(name, contents)
+  expect gather() == CommandResult {}
+  "{archived()[before..].trim()}"
+}
+
+test "a stray log doesn't end the turbine's own, or hide its loss" {
+  on_farm(() => {
+    expect gather_after("wt.log", "B\nw1\n") == "B w1"
+    expect gather_after("service.log", "visit\n") == "visit"
+    expect gather_after("wt.log", "B\nw1\nrpm=") == ""
+    expect gather_after("wt.log", "B\nw1\nrpm=1") == ""
+    expect gather_after("wt.log", "B\nw1\nrpm=14\n") == "rpm=14"
+    expect gather_after("wt.log", "B\nw4\n") == "<lost> B w4"
+  })
+}
+
+test "a log beside a stray one is read to its end when it's deleted" {
+  on_farm(() => {
+    append("wt.log", "w1\n")
+    _ = start_command("farm out --banner-bytes {each(2, 65536)}")
+    wait(1s)
+    append("service.log", "visit\n")
+    wait(7s)
+    append("wt.log", "w2\n")
+    wait(7s)
+    main_host().pause(1s)
+    append("wt.log", "w3\n")
+    delete("wt.log")
+    append("wt.log", "w4\n")
+    wait(8s)
+    expect archived() == "w1 visit w2 w3 w4"
+  })
+}
+
+test "a new dated name ends the log before it, which can then be cleared away" {
+  on_farm(() => {
+    expect gather_after("wt-20270101.log", "B\na1\nhal") == "B a1"
+    expect gather_after("wt-20270102.log", "B\na2\n") == "hal… B a2"
+    delete("wt-20270101.log")
+    expect gather_after("wt-20270102.log", "B\na2\na3\n") == "a3"
+  })
+}
