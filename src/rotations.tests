@@ -18,6 +18,7 @@ type Step = write | rotate | compress | expire | change_style | look | linger | 
 // Each log is the banner, B, and then lines that count up through all of the logs.
 type Controller {
   style: Style,
+  live: Text = "wt.log",
   // Whether a log can be found with nothing but its banner.
   has_bare_banners: Bool,
   lines: Int = 0,
@@ -29,11 +30,11 @@ type Controller {
   removed: List<Text> = [],
 }
 
-fn Controller.name(self, at: Int) -> Text { "wt.log.{at + 1}{@rotated[at]}" }
+fn Controller.name(self, at: Int) -> Text { "{@live}.{at + 1}{@rotated[at]}" }
 
 fn Controller.write(edit self) {
   @lines += 1
-  append("wt.log", "{@lines}\n")
+  append(@live, "{@lines}\n")
 }
 
 fn Controller.remove(edit self, name: Str) {
@@ -42,7 +43,7 @@ fn Controller.remove(edit self, name: Str) {
 }
 
 fn Controller.begin_log(edit self) {
-  append("wt.log", "B\n")
+  append(@live, "B\n")
   @banners += 1
   if not @has_bare_banners { @write() }
 }
@@ -50,15 +51,15 @@ fn Controller.begin_log(edit self) {
 // A copy and its truncation are two steps, so that anything can come between them.
 fn Controller.rotate(edit self) {
   if replace(edit @is_about_to_truncate, false) {
-    truncate("wt.log")
+    truncate(@live)
   } else if @style is :delete {
-    @remove("wt.log")
+    @remove(@live)
   } else {
-    for at in reverse 0..@rotated.size { rename(@name(at), "wt.log.{at + 2}{@rotated[at]}") }
+    for at in reverse 0..@rotated.size { rename(@name(at), "{@live}.{at + 2}{@rotated[at]}") }
     @rotated.insert(0, "")
     @is_about_to_truncate = @style is :copy_and_truncate
-    if @is_about_to_truncate { return duplicate("wt.log", "wt.log.1") }
-    rename("wt.log", "wt.log.1")
+    if @is_about_to_truncate { return duplicate(@live, "{@live}.1") }
+    rename(@live, "{@live}.1")
   }
 
   @begin_log()
@@ -84,7 +85,7 @@ fn Controller.take_step(edit self, step: Step) {
 }
 
 fn Controller.surviving_lines(self) -> List<Int> {
-  var contents = io.read(path("wt.log"))
+  var contents = io.read(path(@live))
   for at, suffix in @rotated {
     stored = io.read(path(@name(at)))
     contents.extend(if suffix == "" { stored } else { gzip.decompress(stored) })
@@ -102,36 +103,52 @@ fn script(steps: [Step]) -> List<Step> {
     all.push(step)
   }
 
-  all + [Step.look, :linger, :look, :linger, :look, :look, :commit]
+  all + last_steps
+}
+
+const last_steps: List<Step> = [:look, :linger, :look, :linger, :look, :look, :commit]
+
+type Follower {
+  tuning: Tuning,
+  // These are none after a kill.
+  archive: Archive? = none,
+  turbine: Turbine? = none,
+  // The latest name of each log, by its number.
+  log_names: Map<Int, Text> = Map(),
+}
+
+fn Follower.new(is_banner_known: Bool) -> Follower {
+  Follower { tuning: Tuning { linger: 5s, banner_size: if is_banner_known { 2 } else { 1000 } } }
+}
+
+fn Follower.take_step(edit self, edit writer: Controller, step: Step) {
+  if @archive is none { @archive = Archive.open("out") }
+  edit archive = @archive else panic("it was just opened")
+  match step {
+    :look => {
+      var turbine = @turbine.take() else Turbine.new("T1", "farm/T1", @tuning)
+      progress = turbine.advance(archive)
+      for log in progress.history.logs { @log_names[log.number] = log.name }
+      archive.add("T1", progress.batch, progress.history)
+      @turbine = turbine
+    }
+    :linger => _ = tasks.sleep(5s)
+    :commit => archive.commit()
+    :kill => (@archive, @turbine) = (none, none)
+    else => {
+      writer.take_step(step)
+      for name in replace(edit writer.removed, []) {
+        if edit @turbine is some(turbine) { turbine.folder.removals.report(name) }
+      }
+    }
+  }
 }
 
 // Returns a summary of the archive.
 fn play(edit writer: Controller, is_banner_known: Bool, steps: [Step]) -> Text {
-  tuning = Tuning { linger: 5s, banner_size: if is_banner_known { 2 } else { 1000 } }
-  var archive: Archive? = none, is_running = false
-  var follower = Turbine.new("T1", "farm/T1", tuning)
+  var follower = Follower.new(is_banner_known)
   writer.begin_log()
-  for step in script(steps) {
-    if archive is none { archive = Archive.open("out") }
-    edit open = archive else panic("it was just opened")
-    match step {
-      :look => {
-        is_running = true
-        progress = follower.advance(open)
-        open.add("T1", progress.batch, progress.history)
-      }
-      :linger => _ = tasks.sleep(5s)
-      :commit => open.commit()
-      :kill => (is_running, archive, follower) = (false, none, Turbine.new("T1", "farm/T1", tuning))
-      else => {
-        writer.take_step(step)
-        for name in replace(edit writer.removed, []) {
-          if is_running { follower.folder.removals.report(name) }
-        }
-      }
-    }
-  }
-
+  for step in script(steps) { follower.take_step(edit writer, step) }
   summarize(io.read("out/archive.tsv"))
 }
 
@@ -196,6 +213,80 @@ test "renames alone never leave a gap" (steps: List<Step>, is_banner_known: Bool
   harmless = steps.filter(step => step is not :compress | :expire | :change_style)
   summary = with FileInfo = Births {} { play(edit writer, is_banner_known, harmless) }
   expect not summary.contains("<")
+}
+
+// Summarizes the records that came from `live` and its rotations.
+fn Follower.summary_of(self, live: Str) -> Text {
+  var own = ""
+  for record in io.read_text("out/archive.tsv").lines() {
+    number = record.trim_prefix("T1\t").cut(':').0.to_int() else panic("malformed: {record}")
+    if @log_names[number].starts_with(live) { own.add("{record}\n") }
+  }
+
+  summarize(own)
+}
+
+// The follower's steps are the same whoever has the turn.
+type Turn = own(Step) | neighbor(Step)
+
+// Plays on a new disk, and returns a summary of the first writer's records. Each writer begins its
+// log at its first turn, so either may come first.
+fn play_beside(
+  take writer: Controller,
+  take neighbor: Controller,
+  turns: [Turn],
+  is_banner_known: Bool,
+  births: Births,
+) -> Text {
+  with Fs, Disk, FileInfo, FileControl = FakeDisk.new() {
+    with FileInfo = births {
+      var follower = Follower.new(is_banner_known)
+      for turn in turns + last_steps.map(step => Turn.own(step)) {
+        match turn {
+          :own(step) => follower.take_turn(edit writer, step)
+          :neighbor(step) => follower.take_turn(edit neighbor, step)
+        }
+      }
+
+      follower.summary_of(writer.live)
+    }
+  }
+}
+
+fn Follower.take_turn(edit self, edit writer: Controller, step: Step) {
+  if writer.banners == 0 { writer.begin_log() }
+  @take_step(edit writer, step)
+}
+
+type Naming = unrelated | same_start | numbered
+
+table names_of(naming: Naming) -> (Str, Str) {
+  :unrelated  => ("wt.log", "service.log")
+  :same_start => ("T07-events.log", "T07-service.log")
+  :numbered   => ("wt.log", "wt2.log")
+}
+
+test "a log has the same lines, fragments and gaps beside another as it has alone" (
+  styles: (Style, Style),
+  bare_banners: (Bool, Bool),
+  naming: Naming,
+  turns: List<Turn>,
+  is_banner_known: Bool,
+  births: Births,
+) {
+  (live, other) = names_of(naming)
+  writer = Controller { style: styles.0, has_bare_banners: bare_banners.0, live }
+  neighbor = Controller {
+    style: styles.1,
+    has_bare_banners: bare_banners.1,
+    live: other,
+    lines: 1000,
+  }
+
+  // The follower ignores a hidden neighbor, which uses up the same inodes and time.
+  hidden = Controller { ..neighbor, live: ".{other}" }
+  expect play_beside(writer, neighbor, turns, is_banner_known, births)
+    == play_beside(writer, hidden, turns, is_banner_known, births)
 }
 
 // Each line is a style and then steps, which generated runs once found a fault with.
