@@ -1,32 +1,36 @@
 # Notes
 
 ## Open questions
-- **Should every copy-and-truncate be admitted as a gap?** A line that's written between the copy and the truncation is gone without a trace, so the follower can never rule one out. The spec says "may be gone", so it admits a gap each time, with the reason `copied`, which a reader can filter out.
-- **Should every restart be admitted as a gap?** It isn't, though two kinds of loss leave no trace if the follower doesn't see them happen. One is a log that's truncated with no copy kept, when it had only been seen with its banner. The other is a log that's created and deleted whole, while the log before it survives and the files' numbers have no hole.
-- **What's a turbine's order while two of its files are being written?** Taken to be the older file first. So that a writer who never closes the old file can't hold a turbine up, the newer file only waits until the old one has been quiet for `--linger`. Later lines in the old file still land, as they arrive.
-- **How long can a banner be?** Two files that start alike may be one log or two. More than `--banner-bytes` in common, 64 KiB by default, makes them one log. Below that, inodes, births and names decide. So a short live log that's replaced by a copy of itself, or that loses its end in a power cut, counts as a new log and is archived again. So may a short backup that's made and outlived by its log while the follower is down.
+None.
 
 ## Rules that must always hold
 1. Every complete line that the follower can still find lands in the archive, byte for byte, under its turbine's name.
 2. No line lands twice, whichever way its log is rotated.
-3. A turbine's lines land in the order in which it wrote them.
+3. A log's lines land in the order in which they were written, and so do the logs of a series.
 4. If there's any sign that lines may be gone for good, the archive says so.
 5. Half a line is never passed off as a whole one.
 6. Neither a kill, a power cut nor a second follower breaks these rules, or changes what has landed.
 7. The follower never changes a turbine's files.
+8. Another log beside a turbine's own, short of the limit in README.md, never costs it a line or a gap.
 
 ## Other rules
+- A restart isn't admitted as a gap, though two kinds of loss leave no trace if the follower doesn't see them happen. One is a log that's truncated with no copy kept, when it had only been seen with its banner. The other is a log that's created and deleted whole, while the log before it survives and the files' numbers have no hole.
+- While two files of a series are being written, the older one goes first. The newer one only waits until the old one has been quiet for `--linger`. Later lines in the old file still land, as they arrive. Another series doesn't wait for it.
+- Two files with more than `--banner-bytes` in common at their start are one log. Below that, inodes, births and names decide. So a short live log that's replaced by a copy of itself, or that loses its end in a power cut, counts as a new log and is archived again. So may a short backup that's made and outlived by its log while the follower is down.
+- A copy of a live log that has another live name, and has lines of its own added, is a log of its own, and all of it lands.
+- On a disk with no times of birth, a live file that has a deleted log's inode and starts with all that it held is taken for that log renamed, with a `lookalike` gap if it's short.
 - The first run archives all the rotated files that are there already.
 - Records are committed every half second.
 - After a crash, the archive's last batch is cut off and written again with the same bytes, which `tail -f` may report as a truncation.
 - The follower refuses to start if the archive's size doesn't match its place, or if the place is damaged. So the archive itself can't be rotated.
-- A last line with no newline waits until the turbine has moved on to another log. If it's ended after its fragment was archived, it lands whole as well.
+- A last line with no newline waits until a newer log in its series has begun. If it's ended after its fragment was archived, it lands whole as well.
 - If a rotation splits a line between two files, the first part is a fragment, and the second is the new log's first line.
-- Where Linux won't say whether a file has a writer, as for a deleted file, another user's or one on NFS, it's finished once a newer log has begun and it has been quiet for `--linger`. A deleted file isn't read after that.
+- Where Linux won't say whether a file has a writer, as for a deleted file, another user's or one on NFS, it's finished once a newer log in its series has begun and it has been quiet for `--linger`. A deleted file isn't read after that.
+- All of a turbine's logs wait for a compressed file that can't be unpacked yet, until it has been quiet for `--linger`.
 - Zero bytes at the start of a log are skipped, since a writer that keeps its position leaves them after a truncation.
 - A `lookalike` gap for a copy is written once the copy has been quiet for `--linger`, or its original has gone, so it may follow later lines. An `unreadable` gap has the log number 0.
 - On a disk with no times of birth, a rotated file that was never seen live counts as a copy, and so has a `copied` gap. So does a gzipped one on any disk.
-- A log whose file has gone is remembered for 16 rotations. If it comes back later than that, it's read again.
+- A log whose file has gone is remembered for 16 rotations of its series. If it comes back later than that, it's read again.
 - Hidden files, lost+found and symbolic links are ignored. A turbine whose folder is renamed is a new turbine.
 - A tab, a newline or a backslash in a turbine's name is written as `\t`, `\n` or `\\`.
 - A turbine with a file or a subfolder that can't be read is logged once and tried again, while the others go on. If the farm itself can't be listed, the follower exits with 1.

@@ -20,6 +20,16 @@ Each folder in the farm is a turbine. Its live log is named `SOMETHING.log`, and
 
 It exits with 0 when it's done or told to stop, 2 for a wrong command line, and 1 for any other failure, such as a second follower, a full disk or, with `--once`, a turbine that it couldn't read.
 
+## Several logs in one folder
+
+**A new log succeeds an older one only if their names are the same apart from their numbers.** Such logs make up a *series*. So `wt-20270102.log` succeeds `wt-20270101.log`, which is then finished: its unended last line becomes a fragment, and it can be cleared away with no gap. Any other log, such as `service.log` beside `wt.log`, merely sits beside it, and each is followed as if it were alone. A word that starts with a digit, after a `.`, `-` or `_`, counts as a number, and those three marks count as the same.
+
+The limit is that only the names decide:
+- Logs that are written side by side, but are named like `can1.log` and `can2.log`, are taken for one series. Lines that are added to the older one still land, but if it's deleted or truncated, some may go with no gap, and a half-written line may also land as a fragment.
+- Names that change in their letters, like `wt-Jan.log` and `wt-Feb.log`, aren't a series. The older one is never finished, and nor is a stray log. Its unended line waits, and deleting it gives a `lost` gap at the follower's next start.
+- A name that reads as a rotation is taken for one, and isn't followed as a live log. So don't leave a `wt.log` beside a controller that writes `wt-main.log` or `wt-20270101.log`. A rotated name that matches no log, such as `old.log.1`, may be taken for a rotation of any of them.
+- A file with the same contents as a log may still be taken for it, as NOTES.md describes.
+
 ## The archive
 
 archive.tsv has one record on each line: the turbine, `LOG:OFFSET`, a kind and the text, with tabs between them. Keep the file `place` with it.

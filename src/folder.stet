@@ -23,7 +23,7 @@ pub fn Folder.look(edit self) {
   for edit file in @files {
     if file.is_deleted or @listing.any(entry => file.is_same(entry)) { continue }
     file.mark_deleted()
-    @removals.see()
+    @removals.see(file.series)
   }
 
   @files.retain(file => file.is_open() or not file.is_deleted)
@@ -59,16 +59,36 @@ pub fn Folder.look(edit self) {
   @sort()
 }
 
+// Names say nothing about the order of two series, so each is sorted again within its own places.
 fn Folder.sort(edit self) {
-  @files.sort_with((a, b) => names.is_older(a.age(), b.age()))
+  sort_by_age(edit @files)
+  if @files.all(file => file.series == @files[0].series) { return }
+  places = @files.map(file => file.series)
+  var by_series = Map<Text, List<LogFile>>()
+  for file in take replace(edit @files, []) {
+    by_series.get_or_insert(copy file.series, []).push(file)
+  }
+
+  for _, edit files in by_series {
+    sort_by_age(edit files)
+    files.reverse()
+  }
+
+  for series in places {
+    @files.push(by_series[series].pop() else panic("each place had a file"))
+  }
+}
+
+fn sort_by_age(edit files: List<LogFile>) {
+  files.sort_with((a, b) => names.is_older(a.age(), b.age()))
 
   // A live file may have been deleted several rotations ago, and only its time says how many.
-  for from in 0..@files.size {
-    if not (@files[from].is_live and @files[from].is_deleted) { continue }
-    modified = @files[from].age().modified
-    earlier = @files[..from].find_last_where(file => file.age().modified <= modified)
-    file = @files.remove(from)
-    @files.insert(if earlier is some(at) { at + 1 } else { 0 }, file)
+  for from in 0..files.size {
+    if not (files[from].is_live and files[from].is_deleted) { continue }
+    modified = files[from].age().modified
+    earlier = files[..from].find_last_where(file => file.age().modified <= modified)
+    file = files.remove(from)
+    files.insert(if earlier is some(at) { at + 1 } else { 0 }, file)
   }
 }
 

@@ -13,6 +13,8 @@ const max_remembered = 64
 
 pub type LogFile {
   pub readonly name: Text,
+  // The series that its name is in.
+  pub readonly series: Text,
   // Whether its name is, or last was, one that a controller writes to.
   pub readonly is_live: Bool,
   pub readonly is_deleted: Bool = false,
@@ -50,6 +52,7 @@ pub fn LogFile.open(listed: io.WalkEntry, is_live: Bool) -> LogFile {
 
   LogFile {
     name: listed.name,
+    series: names.series(listed.name),
     is_live,
     id: FileId { inode: listed.stat.inode, born },
     changed_at: Clock.monotonic(),
@@ -72,7 +75,10 @@ pub fn LogFile.is_same(self, listed: io.WalkEntry) -> Bool {
 }
 
 pub fn LogFile.found_at(edit self, listed: io.WalkEntry, is_live: Bool) {
-  if listed.name != @name { @changed_at = Clock.monotonic() }
+  if listed.name != @name {
+    (@series, @changed_at) = (names.series(listed.name), Clock.monotonic())
+  }
+
   (@name, @path, @is_live, @is_deleted) = (listed.name, listed.path, is_live, false)
 }
 

@@ -1,4 +1,5 @@
 // These tests run the real main on a simulated machine.
+import codec
 import file_details
 import sim
 import tasks
@@ -205,5 +206,31 @@ test "a new dated name ends the log before it, which can then be cleared away" {
     expect gather_after("wt-20270102.log", "B\na2\n") == "hal… B a2"
     delete("wt-20270101.log")
     expect gather_after("wt-20270102.log", "B\na2\na3\n") == "a3"
+  })
+}
+
+// The place that version 1 saved once service.log had wrongly ended wt.log, and its archive.
+const old_place = """
+  v2AmUOtGZD2DdzH4xSr6GERAYkJUMYR/ELNohHfn7gJgogwJLt8wIDJ2ay9ys4gvlvub662Zy6zO
+  qf0ARnd0LmxvZwABgoer/Pof5nvDFbER16YJ4IIkH7W1CYKHq/z6H+Z7wxWxEdemCeAAgoer/PoA
+  AIKHq/z6HxxWrtIfPxq2BYJ5BgUHH1cin+5fHPgYGkFAmABLc2VydmljZS5sb2cAAuDggiQftbUG
+  goer/PofEMgiVRnEXAUG4Bgdgoer/PoAAIKHq/z6HxDIIlUZxFwFBoJ5BgUHH1Sg9fFfHPgYGlFA
+  mGA=
+  """
+
+const old_archive =
+  "T1\t1:0\tline\tB\nT1\t1:2\tline\tw1\nT1\t1:5\tfragment\trpm=\nT1\t2:0\tline\tvisit\n"
+
+test "an archive from before there were series carries on, with no repeat and no silent loss" {
+  on_farm(() => {
+    write_file("out/place", codec.from_base64(old_place.replace("\n", "")) else panic("not base64"))
+    write_file("out/archive.tsv", old_archive)
+    append("service.log", "visit\n")
+    was_rotated = each(false, true)
+    if was_rotated { append("wt.log.1", "B\nw1\nrpm=") }
+
+    // These files have other inodes than the saved ones, so they count as copies.
+    first = if was_rotated { "<copied>" } else { "<lost>" }
+    expect gather_after("wt.log", "B\nw2\n") == "{first} <copied> B w2"
   })
 }

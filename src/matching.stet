@@ -1,7 +1,8 @@
 // Works out which file holds which of a turbine's logs.
 //
 // Contents that run past any banner settle that alone. Shorter ones could be two logs that start
-// alike, so then the files' identities, names and ages have to agree as well.
+// alike, so then the files' identities, names and ages have to agree as well. Only the files and
+// logs of one series count as such evidence, since another series rotates in its own time.
 import ./log_file { LogFile }
 import ./names
 import ./place { Fingerprint, Generation, History, Spare }
@@ -26,6 +27,8 @@ pub type Matching {
   pub readonly is_unsettled: Bool = false,
   // The spares whose files haven't been found yet.
   missing_spares: List<Spare>,
+  // The series that are being written.
+  active: Set<Text>,
   tuning: Tuning,
 }
 
@@ -39,10 +42,19 @@ pub fn Matching.new(
   var matching = Matching {
     history: History { ..history, spares: [] },
     missing_spares: history.spares,
+    active: Set.of(history.logs.filter_map(log => if log.whole is none {
+      log.series
+    } else {
+      none
+    })),
     tuning,
   }
 
   for at, edit file in files { matching.recognize(edit file, at) }
+  for at, file in files {
+    if file.is_live and not matching.is_known(files, at) { matching.active.add(file.series) }
+  }
+
   for at in 0..files.size {
     if not matching.is_known(files, at) { matching.identify(trail, edit files, at) }
   }
@@ -61,18 +73,43 @@ fn Matching.is_known(self, files: [LogFile], at: Size) -> Bool {
 
 fn Matching.is_past_banner(self, size: Size) -> Bool { size > @tuning.banner_size }
 
+// A rotated file that's named after no active series, as wt.old.log is, may be from any of them.
+fn Matching.may_belong(self, file: LogFile, series: Text?) -> Bool {
+  file.series == series or not (file.is_live or @active.has(file.series))
+}
+
+fn Matching.may_hold(self, file: LogFile, log: Generation) -> Bool {
+  @may_belong(file, log.series) or file.series == names.series(log.name)
+}
+
+// Whether `matches` is true of the position of any file that holds a successor of this log.
+fn Matching.any_later(self, log: Generation, matches: fn(Size) -> Bool) -> Bool {
+  @history.logs.any(later => {
+    later.follows(log) and @holders.get(later.number) is some(holder) and matches(holder)
+  })
+}
+
 // A file is still what it was only if both its identity and its contents say so.
 fn Matching.recognize(edit self, edit file: LogFile, at: Size) {
-  if @missing_spares.any(spare => spare.file == file.id) and @recognize_spare(edit file) { return }
+  if @missing_spares.find_where(spare => spare.file == file.id) is some(index)
+      and @keep_spare(index, edit file) {
+    return
+  }
 
-  // A file that's truncated holds many logs in turn, so only the latest of them is considered.
-  log = @history.logs.last_where(known => known.file == file.id) else return
+  log = @history.last_held_by(file.id) else return
 
   // Nobody appends to a copy, but the next rotation may write another log over it.
   if log.is_copy and file.tail != log.seen { return }
-  is_still_live = file.is_live and log.number == @history.last_number
-  if may_be_reborn(log, file, @tuning) and not is_still_live { return }
+  if may_be_reborn(log, file, @tuning) and not @is_still_live(log, file) { return }
   if file.starts_with(log.archived) { @holders[log.number] = at }
+}
+
+fn Matching.is_still_live(self, log: Generation, file: LogFile) -> Bool {
+  // Only a rename could have given it another series' name, and that keeps all of its bytes.
+  if file.series != log.series and not file.still_has(log.seen) { return false }
+  file.is_live and not @history.logs.any(later => {
+    later.follows(log) or (later.number > log.number and later.series == file.series)
+  })
 }
 
 // Whether this could be another file, which got the log's inode while the follower didn't hold it.
@@ -84,13 +121,21 @@ fn may_be_reborn(log: Generation, file: LogFile, tuning: Tuning) -> Bool {
 }
 
 fn Matching.recognize_spare(edit self, edit file: LogFile) -> Bool {
-  for index, spare in @missing_spares {
-    if not file.consists_of(spare.contents) { continue }
-    @history.spares.push(Spare { ..@missing_spares.remove(index), file: file.id })
-    return true
+  for index in 0..@missing_spares.size {
+    series = @missing_spares[index].series
+    is_possible = series is none or @may_belong(file, series) or @is_past_banner(file.size)
+    if is_possible and @keep_spare(index, edit file) { return true }
   }
 
   false
+}
+
+// Takes the file for one of the missing spares, if it has that one's contents.
+fn Matching.keep_spare(edit self, index: Size, edit file: LogFile) -> Bool {
+  if not file.consists_of(@missing_spares[index].contents) { return false }
+  contents = @missing_spares.remove(index).contents
+  @history.spares.push(Spare { file: file.id, contents, series: file.series })
+  true
 }
 
 // Tries each explanation for an unknown file, from the surest down.
@@ -125,13 +170,14 @@ fn Matching.identify(edit self, trail: Trail, edit files: [LogFile], at: Size) {
 // alike are told apart by their order.
 fn Matching.may_inherit(self, log: Generation, files: [LogFile], at: Size) -> Bool {
   if @holders.has(log.number) { return false }
-  @is_past_banner(log.archived.size) or (not files[at].is_live and @is_in_order(log, files, at))
+  if @is_past_banner(log.archived.size) { return true }
+  not files[at].is_live and @may_hold(files[at], log) and @is_in_order(log, files, at)
 }
 
 // Whether no later log is in an older file than the one at `at`.
 fn Matching.is_in_order(self, log: Generation, files: [LogFile], at: Size) -> Bool {
   // A deleted file's last name may be out of date, so its place doesn't count.
-  @holders.all((number, holder) => number <= log.number or holder > at or files[holder].is_deleted)
+  not @any_later(log, holder => holder <= at and not files[holder].is_deleted)
 }
 
 // Finds a log that has lost its file, and of which this file is an exact copy.
@@ -140,16 +186,23 @@ fn Matching.find_moved(self, edit files: [LogFile], at: Size) -> Size? {
     contents = log.whole else log.archived
     if @holders.has(log.number) or not files[at].consists_of(contents) { continue }
     if @may_inherit(log, files, at) { return index }
-    if not (files[at].is_live or starts_another(edit files, at, contents)) { return index }
+    if files[at].is_live or not @may_hold(files[at], log) { continue }
+    if not @starts_another(log, edit files, at, contents) { return index }
   }
 
   none
 }
 
 // Whether a file besides the one at `at` has this start, which suggests that it's a banner.
-fn starts_another(edit files: [LogFile], at: Size, start: Fingerprint) -> Bool {
+fn Matching.starts_another(
+  self,
+  log: Generation,
+  edit files: [LogFile],
+  at: Size,
+  start: Fingerprint,
+) -> Bool {
   for other, edit file in files {
-    if other != at and file.starts_with(start) { return true }
+    if other != at and @may_hold(file, log) and file.starts_with(start) { return true }
   }
 
   false
@@ -161,6 +214,7 @@ fn Matching.find_original(self, edit files: [LogFile], at: Size) -> Size? {
     // Two files mustn't each be set aside for the other.
     if other <= at and not @is_known(files, other) { continue }
     if not @is_known(files, other) and yields_to(files[other], files[at]) { continue }
+    if not @is_known(files, other) and was_made_beside(files[other], files[at]) { continue }
     if not (@is_past_banner(files[at].size) or @may_be_copy(files, at, other)) { continue }
     if is_prefix(edit files, at, other) { return other }
   }
@@ -173,9 +227,16 @@ fn yields_to(file: LogFile, other: LogFile) -> Bool {
   file.is_deleted and not other.is_deleted and not other.is_live and file.size == other.size
 }
 
+// A live log isn't a copy of a file that came later, however much of the log that file has.
+fn was_made_beside(file: LogFile, live: LogFile) -> Bool {
+  file.is_live and live.is_current() and file.series != live.series and live.predates(file)
+}
+
 // A file that was there before the live one may have been live itself. A later one never was.
 fn Matching.may_be_copy(self, files: [LogFile], at: Size, original: Size) -> Bool {
   file = files[at]
+  series = files[original].series
+  if not (@may_belong(file, series) or @may_belong(files[original], file.series)) { return false }
   if yields_to(file, files[original]) { return true }
   if file.is_live { return false }
   if files[original].is_deleted {
@@ -183,7 +244,12 @@ fn Matching.may_be_copy(self, files: [LogFile], at: Size, original: Size) -> Boo
     return not file.predates(files[original])
   }
 
-  not files.any(live => live.is_current() and file.predates(live))
+  not files.any(live => @is_live_for(live, file) and file.predates(live))
+}
+
+// Whether `live` is being written in a series that the rotated `file` may be from.
+fn Matching.is_live_for(self, live: LogFile, file: LogFile) -> Bool {
+  live.is_current() and @may_belong(file, live.series)
 }
 
 fn is_prefix(edit files: [LogFile], short: Size, long: Size) -> Bool {
@@ -215,7 +281,7 @@ fn Matching.set_aside(edit self, edit files: [LogFile], at: Size, original: Size
 }
 
 fn Matching.add_spare(edit self, index: Size, edit file: LogFile) {
-  @history.spares.push(Spare { file: file.id, contents: file.whole() })
+  @history.spares.push(Spare { file: file.id, contents: file.whole(), series: file.series })
   if not @is_past_banner(file.size) { @history.logs[index].doubt(:lookalike) }
 }
 
@@ -224,6 +290,7 @@ fn Matching.find_outrun(self, trail: Trail, edit file: LogFile) -> Size? {
   if file.is_live { return none }
   for index, log in reverse @history.logs {
     if @holders.has(log.number) or log.gone_since is not none { continue }
+    if not (@is_past_banner(file.size) or @may_hold(file, log)) { continue }
     if file.size < log.archived.size and trail.overlap(log, edit file).is_all_of_file {
       return index
     }
@@ -266,9 +333,7 @@ fn Matching.may_have_more(self, log: Generation, files: [LogFile], at: Size) -> 
   if @is_past_banner(log.archived.size) { return true }
 
   // Old logs are deleted first, so this one went before any later one did.
-  if @holders.any((number, holder) => number > log.number and files[holder].is_deleted) {
-    return false
-  }
+  if @any_later(log, holder => files[holder].is_deleted) { return false }
 
   // A copy that was read to its end was all of its log.
   not log.is_copy or log.whole is none or log.file == files[at].id
@@ -282,9 +347,13 @@ fn Matching.may_take_over(
   at: Size,
   holder: Size,
 ) -> Bool {
+  if was_made_beside(files[at], files[holder]) { return false }
+
   // The live file only seems to hold the log still, if it was truncated and has a new banner.
   may_be_truncated = files[holder].is_current() or not files[holder].still_has(log.seen)
-  is_rotation = may_be_truncated and not (files[at].is_live or files[at].predates(files[holder]))
+  is_rotation = may_be_truncated
+    and @may_hold(files[at], log)
+    and not (files[at].is_live or files[at].predates(files[holder]))
   if not (is_rotation or @is_past_banner(log.archived.size)) { return false }
   if not is_prefix(edit files, holder, at) { return is_rotation }
 
@@ -296,8 +365,8 @@ fn Matching.may_take_over(
 // If another file starts in the same way, this one may be a later log, and the known one's end
 // lost.
 fn Matching.continue_in(edit self, index: Size, edit files: [LogFile], at: Size) {
-  archived = copy @history.logs[index].archived
-  if not @is_past_banner(archived.size) and starts_another(edit files, at, archived) {
+  log = @history.logs[index]
+  if not @is_past_banner(log.archived.size) and @starts_another(log, edit files, at, log.archived) {
     @history.logs[index].doubt(:lookalike)
   }
 
@@ -315,7 +384,13 @@ fn Matching.hand_over(edit self, index: Size, files: [LogFile], at: Size) {
     log.doubt(:lookalike)
   }
 
-  if file.is_live { log.doubt(:copied) }
+  if file.is_live {
+    log.doubt(:copied)
+
+    // Having outgrown the log's holder, this is the file that's being written.
+    if @holders.has(log.number) { log.series = file.series }
+  }
+
   if log.file != file.id or log.is_copy or not file.still_has(log.seen) {
     (log.file, log.seen, log.is_copy) = (file.id, file.tail, not file.is_live)
   }
@@ -326,8 +401,9 @@ fn Matching.hand_over(edit self, index: Size, files: [LogFile], at: Size) {
 fn Matching.begin_log(edit self, trail: Trail, edit files: [LogFile], at: Size) {
   kept = @find_remnant(trail, edit files[at])
   file = files[at]
-  is_copy = not file.is_live and is_taken_for_copy(files, file)
-  pending_gap: Gap? = if @may_skip_a_log(files, file) { :missed } else { none }
+  is_copy = not file.is_live and @is_taken_for_copy(files, file)
+  series = @series_of_new(files, file)
+  pending_gap: Gap? = if @may_skip_a_log(series, files, file) { :missed } else { none }
   @history.last_number += 1
   @history.logs.push(Generation {
     number: @history.last_number,
@@ -339,37 +415,58 @@ fn Matching.begin_log(edit self, trail: Trail, edit files: [LogFile], at: Size) 
     seen: file.tail,
     pending_gap,
     is_copy,
+    series,
   })
 
   @holders[@history.last_number] = at
 }
 
+// A rotated file can't be the next log in a series whose latest log is still live.
+fn Matching.series_of_new(self, files: [LogFile], file: LogFile) -> Text? {
+  if file.is_live { return file.series }
+  for series in @active {
+    if @may_belong(file, series) and not @is_in_place(series, files) { return series }
+  }
+
+  if @active.has(file.series) { none } else { file.series }
+}
+
+// Whether a series' latest log is in a file with one of its live names.
+fn Matching.is_in_place(self, series: Text, files: [LogFile]) -> Bool {
+  latest = @history.latest_in(series) else return false
+  file = files[@holders.get(latest.number) else return false]
+  file.is_current() and file.series == series
+}
+
 // Returns what this file has kept of the log that it held, if it has only lost its end, as it may
 // in a power cut.
 fn Matching.find_remnant(self, trail: Trail, edit file: LogFile) -> Fingerprint {
-  log = @history.logs.last_where(known => known.file == file.id) else return Fingerprint {}
+  log = @history.last_held_by(file.id) else return Fingerprint {}
   kept = trail.overlap(log, edit file).lines
   if @is_past_banner(kept.size) { kept } else { Fingerprint {} }
 }
 
-// Whether a log may have been deleted between the latest known one and this new file.
-fn Matching.may_skip_a_log(self, files: [LogFile], file: LogFile) -> Bool {
+// Whether a log may have been deleted between a series' latest known one and this new file.
+fn Matching.may_skip_a_log(self, series: Text?, files: [LogFile], file: LogFile) -> Bool {
+  latest = @history.latest_in(series) else return false
+
   // If the latest log has no file, it has a gap of its own.
-  previous = files[@holders.get(@history.last_number) else return false]
+  previous = files[@holders.get(latest.number) else return false]
 
   // Old files are being cleared away, and the follower is more than one rotation behind.
   if previous.is_deleted { return not file.is_live }
 
   before = names.counter(previous.name) else return false
   if names.counter(file.name) is some(after) { return (before - after).abs() > 1 }
-  before > 1 and not files.any(other => names.counter(other.name) == before - 1)
+  before > 1
+    and not files.any(other => @may_hold(other, latest) and names.counter(other.name) == before - 1)
 }
 
 // For a rotated file that was never seen live. With no time of birth, it has to count as a copy.
-fn is_taken_for_copy(files: [LogFile], file: LogFile) -> Bool {
+fn Matching.is_taken_for_copy(self, files: [LogFile], file: LogFile) -> Bool {
   file.is_compressed()
     or file.id.born is none
-    or files.any(live => live.is_current() and live.predates(file))
+    or files.any(live => @is_live_for(live, file) and live.predates(file))
 }
 
 fn Matching.note_sightings(edit self, files: [LogFile]) {
@@ -382,13 +479,23 @@ fn Matching.note_sightings(edit self, files: [LogFile]) {
 
     file = files[at]
     if not file.still_has(log.seen) { log.doubt(:lost) }
-    if may_be_reborn(log, file, @tuning) { log.doubt(:lookalike) }
+    if may_be_reborn(log, file, @tuning) {
+      log.doubt(:lookalike)
+      if file.is_live { log.series = file.series }  // It may be that series' live log.
+    }
+
+    if file.is_live and log.series is none { log.series = file.series }
     (log.name, log.seen) = (file.name, file.tail)
     (log.was_deleted, log.gone_since) = (file.is_deleted, none)
   }
 
-  @history.logs.retain(log => {
-    has_work_left = log.whole is none or log.pending_gap is not none
-    has_work_left or latest - (log.gone_since else latest) < rotations_remembered
-  })
+  forgotten = @history.logs.filter(log => @may_forget(log))
+  @history.logs.retain(log => not forgotten.has(log))
+}
+
+fn Matching.may_forget(self, log: Generation) -> Bool {
+  gone_since = log.gone_since else return false
+  if log.whole is none or log.pending_gap is not none { return false }
+  rotations = @history.logs.count(newer => newer.number > gone_since and newer.follows(log))
+  rotations >= rotations_remembered
 }

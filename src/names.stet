@@ -3,6 +3,8 @@
 import system { FileTime }
 
 const extension = ".log"
+const separators = ascii_set(".-_")
+const digits = ascii_set("0123456789")
 
 pub fn base_name(name: Str) -> Str {
   (_, last) = name.cut_last('/')
@@ -26,7 +28,28 @@ pub fn is_live(name: Str, others: [Text]) -> Bool {
 fn is_stamped(name: Str, original: Str) -> Bool {
   stem = original.strip_suffix(extension) else return false
   stamp = name.strip_prefix(stem) else return false
-  name != original and stamp.get(0) is some('.' | '-' | '_')
+  name != original and stamp.get(0) is some(first) and separators.has(first)
+}
+
+// Returns what a log's name shares with those of its rotations and successors, which differ from it
+// only in their numbers. Logs in different series merely sit beside each other.
+pub fn series(name: Str) -> Text {
+  var pieces = base_name(name).split_text(extension)
+  _ = pieces.pop()
+  stem = pieces.join(extension)
+  var words = List<Text>()
+  for at, word in stem.split_in(separators) {
+    is_stamp = at > 0 and word.get(0) is some(first) and first.is_digit()
+    if not is_stamp { words.push(mask_numbers(word)) }
+  }
+
+  words.join("-")
+}
+
+fn mask_numbers(word: Str) -> Text {
+  var masked = word.split_in(digits).join("#")
+  while masked.contains("##") { masked = masked.replace("##", "#") }
+  masked
 }
 
 // The evidence of when a file had its turn as the log. A deleted file has the last name that was

@@ -13,6 +13,26 @@ test "a rotated name isn't live, wherever its stamp is" {
   expect is_live("wt-7.log", ["wt-7.log", "wt-7.log.1"])
 }
 
+test "a log's rotations and dated successors are in its series" {
+  (first, second) = each(
+    ("wt.log", "old/wt.log.2.gz"),
+    ("wt.log", "wt.1.log"),
+    ("wt.log", "wt-2027-01-06T12:00:00Z.log"),
+    ("wt-20270101.log", "wt-20270102.log"),
+    ("wt9.log", "wt10.log"),
+    ("2027-01-31.log", "2027-02-01.log"),
+  )
+  expect series(first) == series(second)
+}
+
+test "names that differ in more than their numbers are in different series" {
+  all = [
+    "wt.log", "wt2.log", "wt-service.log", "service-20270101.log", "20270101.log", "wt.logic.log",
+    "T07-events.log", "T07-service.log", "vindmølle.log",
+  ]
+  expect Set.of(all.map(name => series(name))).size == all.size
+}
+
 test counter {
   "wt.log.3"          => 3
   "7.12.log"          => 12

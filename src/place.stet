@@ -1,5 +1,7 @@
 // What the follower remembers from one run to the next.
+import bytes { Bytes }
 import crc
+import ./names
 import ./records { Gap }
 
 // Tells files apart, whatever they're named. An inode is often reused at once, so this has the time
@@ -47,12 +49,27 @@ pub data Generation {
   was_deleted: Bool = false,
   // If its file has gone, the turbine's `last_number` at that time.
   gone_since: Int? = none,
+  // The series that it was written in, whatever its file is renamed to. It's none for a file that
+  // has a rotated name, though no log had been rotated.
+  series: Text? = none,
+  // Its size when it was last taken to be finished, if it has been reopened since. Any fragment
+  // that ends there is in the archive.
+  reopened_at: Size? = none,
+}
+
+// Only its own series can succeed a log that has one.
+pub fn Generation.follows(self, earlier: Generation) -> Bool {
+  @number > earlier.number and (earlier.series is none or @series == earlier.series)
+}
+
+pub fn Generation.reopen(edit self) {
+  if @whole.take() is some(whole) { @reopened_at = whole.size }
 }
 
 pub fn Generation.doubt(edit self, gap: Gap) { @pending_gap = @pending_gap else gap }
 
-// A file that only repeats what's been archived from another.
-pub data Spare { file: FileId, contents: Fingerprint }
+// A file that only repeats what's been archived from another. `series` is that of its name.
+pub data Spare { file: FileId, contents: Fingerprint, series: Text? = none }
 
 // One turbine's logs, oldest first.
 pub data History {
@@ -63,11 +80,50 @@ pub data History {
   last_number: Int = 0,
 }
 
-// The missed log could belong before any of the later ones. If there are none, the latest has the
-// gap.
-pub fn History.miss_log_after(edit self, number: Int) {
+// This version had no series, so any newer log finished a live one.
+data HistoryV1 {
+  logs: List<Generation> = [],
+  spares: List<Spare> = [],
+  unreadable: List<FileId> = [],
+  last_number: Int = 0,
+}
+
+pub HistoryV1 is Bytes
+
+pub History is Bytes {
+  version = 2
+
+  fn upgrade(take old: HistoryV1) -> History {
+    named = old.logs.map(log => Generation { ..log, series: names.series(log.name) })
+    all_names = named.map(log => log.name)
+    var logs = copy named
+    for edit log in logs {
+      is_live = names.is_live(log.name, all_names) and not log.is_copy
+      is_there = log.gone_since is none and not log.was_deleted
+      if is_live and is_there and not named.any(newer => newer.follows(log)) { log.reopen() }
+    }
+
+    History { logs, spares: old.spares, unreadable: old.unreadable, last_number: old.last_number }
+  }
+}
+
+// A file that's truncated holds many logs in turn. So does a reused inode, and not in their order.
+pub fn History.last_held_by(self, file: FileId) -> read Generation? {
+  @logs.last_where(log => log.file == file and log.gone_since is none)
+    else @logs.last_where(log => log.file == file)
+}
+
+pub fn History.latest_in(self, series: Text?) -> read Generation? {
+  @logs.last_where(log => log.series == series)
+}
+
+// The missed log could belong before any of its series' later ones. If there are none, the latest
+// has the gap. One with an unknown name could belong to any series.
+pub fn History.miss_log_after(edit self, number: Int, series: Text) {
+  latest = @latest_in(series)?.number
   for edit log in @logs {
-    if log.number > number or log.number == @last_number { log.doubt(:missed) }
+    if latest is not none and log.series != series { continue }
+    if log.number > number or log.number == (latest else @last_number) { log.doubt(:missed) }
   }
 }
 

@@ -19,6 +19,8 @@ type Step = write | rotate | compress | expire | change_style | look | linger | 
 type Controller {
   style: Style,
   live: Text = "wt.log",
+  // If not, a file is removed by moving it to a hidden name.
+  frees_inodes: Bool = true,
   // Whether a log can be found with nothing but its banner.
   has_bare_banners: Bool,
   lines: Int = 0,
@@ -38,7 +40,7 @@ fn Controller.write(edit self) {
 }
 
 fn Controller.remove(edit self, name: Str) {
-  delete(name)
+  if @frees_inodes { delete(name) } else { rename(name, ".{io.open(path(name)).stat().inode}") }
   @removed.push(name)
 }
 
@@ -71,8 +73,8 @@ fn Controller.take_step(edit self, step: Step) {
     :write => @write()
     :rotate => @rotate()
     :compress if is_idle => if @rotated.find_last_where(suffix => suffix == "") is some(at) {
-      compress(@name(at))
-      @removed.push(@name(at))
+      append("{@name(at)}.gz", gzip.compress(io.read(path(@name(at)))))
+      @remove(@name(at))
       @rotated[at] = ".gz"
     }
     :expire if is_idle and not @rotated.is_empty() => {
@@ -229,27 +231,34 @@ fn Follower.summary_of(self, live: Str) -> Text {
 // The follower's steps are the same whoever has the turn.
 type Turn = own(Step) | neighbor(Step)
 
-// Plays on a new disk, and returns a summary of the first writer's records. Each writer begins its
-// log at its first turn, so either may come first.
+// Returns a summary of the first writer's records. Each writer begins its log at its first turn, so
+// either may come first.
 fn play_beside(
-  take writer: Controller,
+  edit writer: Controller,
   take neighbor: Controller,
+  is_banner_known: Bool,
+  turns: [Turn],
+) -> Text {
+  var follower = Follower.new(is_banner_known)
+  for turn in turns + last_steps.map(step => Turn.own(step)) {
+    match turn {
+      :own(step) => follower.take_turn(edit writer, step)
+      :neighbor(step) => follower.take_turn(edit neighbor, step)
+    }
+  }
+
+  follower.summary_of(writer.live)
+}
+
+fn play_on_new_disk(
+  take writer: Controller,
+  neighbor: Controller,
   turns: [Turn],
   is_banner_known: Bool,
   births: Births,
 ) -> Text {
   with Fs, Disk, FileInfo, FileControl = FakeDisk.new() {
-    with FileInfo = births {
-      var follower = Follower.new(is_banner_known)
-      for turn in turns + last_steps.map(step => Turn.own(step)) {
-        match turn {
-          :own(step) => follower.take_turn(edit writer, step)
-          :neighbor(step) => follower.take_turn(edit neighbor, step)
-        }
-      }
-
-      follower.summary_of(writer.live)
-    }
+    with FileInfo = births { play_beside(edit writer, neighbor, is_banner_known, turns) }
   }
 }
 
@@ -274,19 +283,75 @@ test "a log has the same lines, fragments and gaps beside another as it has alon
   is_banner_known: Bool,
   births: Births,
 ) {
+  // With no births, gaps depend on which inodes are reused, and a followed neighbor's are held
+  // open.
+  frees_inodes = births.are_kept
   (live, other) = names_of(naming)
-  writer = Controller { style: styles.0, has_bare_banners: bare_banners.0, live }
+  writer = Controller { style: styles.0, has_bare_banners: bare_banners.0, live, frees_inodes }
   neighbor = Controller {
+    ..writer,
     style: styles.1,
     has_bare_banners: bare_banners.1,
     live: other,
     lines: 1000,
   }
 
-  // The follower ignores a hidden neighbor, which uses up the same inodes and time.
   hidden = Controller { ..neighbor, live: ".{other}" }
-  expect play_beside(writer, neighbor, turns, is_banner_known, births)
-    == play_beside(writer, hidden, turns, is_banner_known, births)
+  expect play_on_new_disk(writer, neighbor, turns, is_banner_known, births)
+    == play_on_new_disk(writer, hidden, turns, is_banner_known, births)
+}
+
+test "two logs that reuse each other's inodes lose no line or gap, even with no times of birth" (
+  styles: (Style, Style),
+  turns: List<Turn>,
+  is_banner_known: Bool,
+) {
+  // These are the looks that `script` adds.
+  var all: List<Turn> =
+    turns.first_items(1).filter(turn => turn is :neighbor(_)) + [Turn.own(:look), :own(:commit)]
+  for turn in turns {
+    if turn is :own(:change_style) { all.extend([Turn.own(:look), :own(:commit)]) }
+    all.push(turn)
+  }
+
+  var writer = Controller { style: styles.0, has_bare_banners: false }
+  neighbor = Controller { ..writer, style: styles.1, live: "service.log", lines: 1000 }
+  summary = with FileInfo = Births { are_kept: false } {
+    play_beside(edit writer, neighbor, is_banner_known, all)
+  }
+
+  expect_once_in_order(writer, summary)
+  expect_gaps_in_place(writer, summary)
+}
+
+test "a neighbor's copy that has gone lends a log neither its inode nor its contents" {
+  is_bare = each(false, true)
+  style: Style = if is_bare { :copy_and_truncate } else { :rename }
+  writer = Controller { style, has_bare_banners: is_bare }
+  neighbor = Controller { ..writer, style: :copy_and_truncate, live: "wt2.log", lines: 1000 }
+  turns: List<Turn> = if is_bare {
+    [
+      :neighbor(:rotate),
+      :own(:look),
+      :own(:linger),
+      :own(:look),
+      :own(:rotate),
+      :neighbor(:rotate),
+      :neighbor(:expire),
+    ]
+  } else {
+    [
+      :own(:rotate),
+      :neighbor(:rotate),
+      :neighbor(:rotate),
+      :own(:look),
+      :neighbor(:expire),
+      :own(:compress),
+    ]
+  }
+
+  expect play_on_new_disk(writer, neighbor, turns, false, Births { are_kept: is_bare })
+    == if is_bare { "B <lookalike>" } else { "B 1 <copied> B 2" }
 }
 
 // Each line is a style and then steps, which generated runs once found a fault with.

@@ -41,7 +41,10 @@ pub fn Turbine.advance(edit self, archive: Archive) -> Progress {
 
   trail = Trail { archive, tag }
   var matching = Matching.new(history, trail, edit @folder.files, @tuning)
-  if @folder.removals.may_have_missed_one() { matching.history.miss_log_after(history.last_number) }
+  for series in @folder.removals.missed_series(@folder.files) {
+    matching.history.miss_log_after(history.last_number, series)
+  }
+
   var pass = Pass { tag, linger: @tuning.linger }
   pass.admit_unreadable(edit matching.history, @folder.files)
   status = pass.read_logs(edit matching, edit @folder.files)
@@ -61,7 +64,7 @@ pub fn Turbine.advance(edit self, archive: Archive) -> Progress {
   Progress { batch: pass.batch, history: matching.history, status }
 }
 
-// What to do at the end of a log, once the turbine has begun a newer one.
+// What to do at the end of a log, once a newer one has begun in its series.
 type Ending = finish | hold_newer_logs | leave_open
 
 table ending(has_writer: Bool?, is_quiet: Bool) -> Ending {
@@ -89,7 +92,9 @@ fn Pass.admit_unreadable(edit self, edit history: History, files: [LogFile]) {
 }
 
 fn Pass.read_logs(edit self, edit matching: Matching, edit files: [LogFile]) -> Status {
+  var held = List<Text?>()  // The series whose newer logs have to wait.
   for index in 0..matching.history.logs.size {
+    if held.has(matching.history.logs[index].series) { continue }
     has_moved_on = is_superseded(matching, files, index)
     holder = copy matching.holders.get(matching.history.logs[index].number)
     edit log = matching.history.logs[index]
@@ -101,27 +106,33 @@ fn Pass.read_logs(edit self, edit matching: Matching, edit files: [LogFile]) -> 
 
     edit file = files[at]
     if log.whole?.size == file.size and (has_moved_on or not file.is_live) { continue }
-    log.whole = none
+    log.reopen()
     if not @read_lines(edit log, edit file) { return :behind }
     if not (has_moved_on or log.is_copy) { continue }
 
     has_writer = if log.is_copy { false } else { file.has_writer() }
     match ending(has_writer, file.is_quiet(@linger)) {
       :finish => @finish(edit log, edit file)
-      :hold_newer_logs => if file.is_deleted or not file.is_live { return :waiting }
+      :hold_newer_logs => if file.is_deleted or not file.is_live { held.push(log.series) }
       :leave_open => {}
     }
   }
 
-  if matching.is_unsettled { :waiting } else { :caught_up }
+  if matching.is_unsettled or not held.is_empty() { :waiting } else { :caught_up }
 }
 
 // A rotator may make the next log well before the writer turns to it, so one that's empty isn't
 // enough.
 fn is_superseded(matching: Matching, files: [LogFile], index: Size) -> Bool {
-  newer = matching.history.logs[index + 1..]
-  newer.size > 1
-    or newer.any(log => matching.holders.get(log.number) is some(at) and files[at].size > 0)
+  var has_empty_successor = false
+  for newer in matching.history.logs[index + 1..] {
+    if not newer.follows(matching.history.logs[index]) { continue }
+    is_written = matching.holders.get(newer.number) is some(at) and files[at].size > 0
+    if is_written or has_empty_successor { return true }
+    has_empty_successor = true
+  }
+
+  false
 }
 
 // Returns false if the pass filled up first.
@@ -155,7 +166,10 @@ fn Pass.finish(edit self, edit log: Generation, edit file: LogFile) {
 
   file.confirm_size()  // The writer may have added more before it left.
   rest = file.read_past_newline(log.archived.size)
-  if not rest.is_empty() { records.add_fragment(edit @batch, origin(@tag, log), rest) }
+  if not rest.is_empty() and log.reopened_at != file.size {
+    records.add_fragment(edit @batch, origin(@tag, log), rest)
+  }
+
   if log.is_copy { @admit(log, :copied) }
   log.whole = file.whole()
 }

@@ -295,3 +295,78 @@ test "a deleted file that can no longer be read leaves a gap, and holds nothing 
   Disk.read_at.answer_next(:failed(:other))
   expect follower.pass() == "<lost>"
 }
+
+test "a stray file costs the live log nothing, even if it's named like a rotation"
+    with FileInfo = Births {} {
+  stray = each("service.log", "wt-service.log", "service.log.1", "notes/visit.log", "wt.log.txt")
+  io.make_folders("farm/T1/notes")
+  if each(false, true) { append(stray, "visit\n") }
+  var follower = following("B\na\n")
+  append(stray, "more\n")
+  expect follower.settle().count("more") == 1
+  append("wt.log", "ha")
+  expect follower.settle() == ""
+  append("wt.log", "lf\n")
+  copy_and_truncate("wt.log.1")
+  append("wt.log", "B\nb\n")
+  expect follower.settle() == "half <copied> B b"
+  follower.restart()
+  truncate("wt.log")
+  expect follower.settle() == "<lost>"
+}
+
+test "a live log isn't taken for a copy of a later file that has all of it"
+    with FileInfo = Births {} {
+  append("wt.log", "B\nlong line\n")
+  duplicate("wt.log", "service.log")
+  var follower = following("")
+  if each(false, true) { append("service.log", "visit\n") }
+  _ = follower.settle()
+  append("wt.log", "a\n")
+  delete("wt.log")
+  expect follower.pass() == "a"
+}
+
+test "another log's late writer doesn't hold the live log up" with FileInfo = Births {} {
+  append("service.log", "visit\n")
+  var follower = following("B\n")
+  _writer = io.open_to_write("farm/T1/service.log")
+  rename("service.log", "service.log.1")
+  append("service.log", "held\n")
+  append("wt.log", "a\n")
+  expect follower.pass() == "a"
+}
+
+test "a stray log that goes unreported doesn't cover for a missed one" with FileInfo = Births {} {
+  append("service.log", "visit\n")
+  var follower = following("B\na\n")
+  rename("service.log", "away")
+  for contents in ["B\nb\n", "B\nc\n"] {
+    delete("wt.log")
+    follower.turbine.folder.removals.report("wt.log")
+    append("wt.log", contents)
+  }
+
+  expect follower.settle() == "<missed> B c"
+}
+
+test "a log stays in its series, whatever it's renamed to" with FileInfo = Births {} {
+  var follower = following("B\nha")
+  name = each("previous.log", "wt.old.log", "20270101.log.old")
+  rename("wt.log", name)
+  expect follower.settle() == ""
+  follower.restart()
+  append("wt.log", "B\nb\n")
+  expect follower.settle() == "ha… B b"
+  follower.restart()
+  delete(name)
+  expect follower.settle() == ""
+}
+
+test "a log is finished from a copy that's named after no log" with FileInfo = Births {} {
+  append("service.log", "visit\n")
+  var follower = following("B\na\n")
+  append("wt.log", "b\n")
+  copy_and_truncate(each("wt.old.log", "previous.log.1"))
+  expect follower.settle() == "b <copied>"
+}
