@@ -7,7 +7,7 @@ import server/scenarios {
   CommandResult, becomes_true, main_host, power_loss, read_file, remove_file, run_command,
   start_command, wait, write_file,
 }
-import ./controller { append, delete, duplicate, rename, summarize, truncate }
+import ./controller { append, compress, delete, duplicate, rename, summarize, truncate }
 
 with scenarios
 
@@ -232,5 +232,24 @@ test "an archive from before there were series carries on, with no repeat and no
     // These files have other inodes than the saved ones, so they count as copies.
     first = if was_rotated { "<copied>" } else { "<lost>" }
     expect gather_after("wt.log", "B\nw2\n") == "{first} <copied> B w2"
+  })
+}
+
+test "copying, truncating and compressing between two looks gives only the copied gap" {
+  on_farm(() => {
+    append("wt.log", "B\na\n")
+    _ = start_command("farm out")
+    wait(8s)
+    for line in ["b", "c"] {
+      main_host().pause(1s)
+      if line == "c" { rename("wt.log.1.gz", "wt.log.2.gz") }
+      duplicate("wt.log", "wt.log.1")
+      truncate("wt.log")
+      compress("wt.log.1")
+      append("wt.log", "B\n{line}\n")
+      wait(8s)
+    }
+
+    expect archived() == "B a <copied> B b <copied> B c"
   })
 }
