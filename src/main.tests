@@ -1,13 +1,15 @@
 // These tests run the real main on a simulated machine.
 import codec
 import file_details
+import gzip
+import io
 import sim
 import tasks
 import server/scenarios {
   CommandResult, becomes_true, main_host, power_loss, read_file, remove_file, run_command,
   start_command, wait, write_file,
 }
-import ./controller { append, compress, delete, duplicate, rename, summarize, truncate }
+import ./controller { append, compress, delete, duplicate, path, rename, summarize, truncate }
 
 with scenarios
 
@@ -251,5 +253,95 @@ test "copying, truncating and compressing between two looks gives only the copie
     }
 
     expect archived() == "B a <copied> B b <copied> B c"
+  })
+}
+
+// What a follower that's otherwise held up gets to do at some point in a rotation.
+table Chance | time: Duration {
+  nothing    | 0s
+  look       | 600ms
+  settle     | 2s
+}
+
+fn allow(chance: Chance) {
+  if chance is :nothing { return }
+  main_host().pause(0s)
+  wait(chance.time)
+  main_host().pause(1h)
+}
+
+type Compression = at_once | delayed | skipped
+data Rotation { is_copied: Bool, compression: Compression, chances: [Chance; 5] }
+type Rotations = List<Rotation> where it.size <= 4
+
+// Rotates as logrotate does, for the `count`th time.
+fn rotate(rotation: Rotation, count: Int) {
+  append("wt.log", "end{count}\n")
+  allow(rotation.chances[0])
+  for n in reverse 1..count {
+    for suffix in ["", ".gz"] {
+      if io.exists(path("wt.log.{n}{suffix}")) {
+        rename("wt.log.{n}{suffix}", "wt.log.{n + 1}{suffix}")
+      }
+    }
+  }
+
+  if rotation.is_copied { duplicate("wt.log", "wt.log.1") } else { rename("wt.log", "wt.log.1") }
+  allow(rotation.chances[1])
+  truncate("wt.log")
+  append("wt.log", "B\nstart{count + 1}\n")
+  allow(rotation.chances[2])
+
+  name = if rotation.compression is :delayed { "wt.log.2" } else { "wt.log.1" }
+  if rotation.compression is not :skipped and io.exists(path(name)) {
+    append("{name}.gz", gzip.compress(io.read(path(name))))
+    allow(rotation.chances[3])
+    delete(name)
+  }
+
+  allow(rotation.chances[4])
+}
+
+// How a whole log goes before it's seen.
+type Loss = deleted | compressed_and_deleted | compressed_and_moved_away
+
+fn lose_a_log(loss: Loss) {
+  delete("wt.log")
+  append("wt.log", "B\nunseen\n")
+  if loss is not :deleted { compress("wt.log") }
+  match loss {
+    :deleted => delete("wt.log")
+    :compressed_and_deleted => delete("wt.log.gz")
+    :compressed_and_moved_away => rename("wt.log.gz", "away")
+  }
+
+  append("wt.log", "B\nlast\n")
+}
+
+test "a log is said to be missed just when one was, however the others are compressed" (
+  rotations: Rotations,
+  loss: Loss?,
+) {
+  on_farm(() => {
+    append("wt.log", "B\nstart1\n")
+    _ = start_command("farm out --linger 1s")
+    wait(1s)
+    main_host().pause(1h)
+    for at, rotation in rotations { rotate(rotation, at + 1) }
+    if loss is some(way) { lose_a_log(way) }
+    main_host().pause(0s)
+    wait(5s)
+
+    summary = archived()
+    expect summary.contains("<missed>") == (loss is not none)
+    if loss is not none { return }
+    written = List.filled_by(rotations.size, at => " end{at + 1} B start{at + 2}")
+    expect summary.words().filter(word => not word.starts_with("<")).join(" ")
+      == "B start1" + written.join("")
+
+    // Only a copy that sits beside its original for the whole linger raises a doubt.
+    if rotations.all(rotation => not rotation.chances[1..4].has(:settle)) {
+      expect summary.count("<") == summary.count("<copied>")
+    }
   })
 }
