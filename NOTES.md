@@ -12,6 +12,7 @@ None.
 6. Neither a kill, a power cut nor a second follower breaks these rules, or changes what has landed.
 7. The follower never changes a turbine's files.
 8. Another log beside a turbine's own, short of the limit in README.md, never costs it a line or a gap.
+9. Compressing a rotated file whose lines all land doesn't make the archive say that a log was missed.
 
 ## Other rules
 - A restart isn't admitted as a gap, though two kinds of loss leave no trace if the follower doesn't see them happen. One is a log that's truncated with no copy kept, when it had only been seen with its banner. The other is a log that's created and deleted whole, while the log before it survives and the files' numbers have no hole.
@@ -27,6 +28,7 @@ None.
 - If a rotation splits a line between two files, the first part is a fragment, and the second is the new log's first line.
 - Where Linux won't say whether a file has a writer, as for a deleted file, another user's or one on NFS, it's finished once a newer log in its series has begun and it has been quiet for `--linger`. A deleted file isn't read after that.
 - All of a turbine's logs wait for a compressed file that can't be unpacked yet, until it has been quiet for `--linger`.
+- A file that's made and removed between two looks has no `missed` gap if it was gzipped to its own name plus `.gz`, and the follower gets to see that file. With another name, or a format that can't be read, it has one.
 - Zero bytes at the start of a log are skipped, since a writer that keeps its position leaves them after a truncation.
 - A `lookalike` gap for a copy is written once the copy has been quiet for `--linger`, or its original has gone, so it may follow later lines. An `unreadable` gap has the log number 0.
 - On a disk with no times of birth, a rotated file that was never seen live counts as a copy, and so has a `copied` gap. So does a gzipped one on any disk.

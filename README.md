@@ -58,6 +58,6 @@ A file is known by its inode, its time of birth and a CRC-64 of all that has bee
 - Giving up on an unfinished log writes a gap, and so does finishing one from a copy. Finding that a log is gone, or is a copy, is only tested.
 - The rule for ending a log never ends one that's known to have a writer, and never has a quiet one hold up the next.
 
-**Only tested:** that each line lands once and in order, and that losses have gaps. The tests compare random rotations and kills with a model, try a kill, a power cut, a failing disk and a rotation at each file operation, and kill the built program while real files rotate.
+**Only tested:** that each line lands once and in order, and that losses have gaps. The tests compare random rotations and kills with a model, try a kill, a power cut, a failing disk and a rotation at each file operation, and kill the built program while real files rotate. That another log costs a turbine's own nothing is also only tested, by comparing random runs with and without one. So is the rule that gzipping a rotation gives no `missed` gap, and hides none.
 
 **Enforced at run time:** the follower can only read the farm, and only write in the archive's folder.

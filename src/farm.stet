@@ -67,8 +67,8 @@ fn Farm.close(edit self) { tasks.uncanceled(forever, () => @archive.settle()) }
 fn Farm.note(edit self, reports: watcher.Reports) {
   for name, edit followed in @turbines {
     if reports.are_some_lost { followed.folder.removals.lose_reports() }
-    removed = reports.changed.get(name) else continue
-    for file in removed { followed.folder.removals.report(file) }
+    changes = reports.changed.get(name) else continue
+    for change in changes { followed.folder.removals.report(change) }
     @due.add(name)
   }
 }

@@ -23,7 +23,7 @@ pub fn Folder.look(edit self) {
   for edit file in @files {
     if file.is_deleted or @listing.any(entry => file.is_same(entry)) { continue }
     file.mark_deleted()
-    @removals.see(file.series)
+    @removals.see(file)
   }
 
   @files.retain(file => file.is_open() or not file.is_deleted)

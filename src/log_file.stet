@@ -132,6 +132,15 @@ pub fn LogFile.still_has(self, tail: Tail) -> Bool {
   Fingerprint.of(bytes) == tail.bytes
 }
 
+// Whether it ends with this tail once it's unpacked.
+pub fn LogFile.ends_with(edit self, tail: Tail) -> Bool {
+  if @size != tail.end { return false }
+  start = tail.end - tail.bytes.size
+  var bytes = Fingerprint {}
+  while bytes.size < tail.bytes.size { bytes.add(@read(start + bytes.size, @size)) }
+  bytes == tail.bytes
+}
+
 // Fails with `changed` if the file has grown since the last look.
 pub fn LogFile.confirm_size(self) {
   if @handle is some(handle) and handle.size() != @stat.size { fail handle.error(:changed) }

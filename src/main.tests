@@ -318,10 +318,7 @@ fn lose_a_log(loss: Loss) {
   append("wt.log", "B\nlast\n")
 }
 
-test "a log is said to be missed just when one was, however the others are compressed" (
-  rotations: Rotations,
-  loss: Loss?,
-) {
+fn expect_missed_only_if_lost(rotations: [Rotation], loss: Loss?) {
   on_farm(() => {
     append("wt.log", "B\nstart1\n")
     _ = start_command("farm out --linger 1s")
@@ -339,9 +336,44 @@ test "a log is said to be missed just when one was, however the others are compr
     expect summary.words().filter(word => not word.starts_with("<")).join(" ")
       == "B start1" + written.join("")
 
-    // Only a copy that sits beside its original for the whole linger raises a doubt.
-    if rotations.all(rotation => not rotation.chances[1..4].has(:settle)) {
-      expect summary.count("<") == summary.count("<copied>")
-    }
+    // A copy that sits beside its original for the whole linger is taken for a backup.
+    if rotations.any(rotation => rotation.chances[1..4].has(:settle)) { return }
+
+    // A copy is in doubt if none of its log had been read, since that was waiting for a renamed
+    // one.
+    is_mixed = rotations.any(rotation => rotation.is_copied != rotations[0].is_copied)
+    doubts = if is_mixed { summary.count("<lookalike>") } else { 0 }
+    expect summary.count("<") == summary.count("<copied>") + doubts
   })
+}
+
+test "a log is said to be missed just when one was, however the others are compressed" (
+  rotations: Rotations,
+  loss: Loss?,
+) {
+  expect_missed_only_if_lost(rotations, loss)
+}
+
+test "two compressed rotations and a loss can all come between two looks" {
+  rotation = Rotation {
+    is_copied: each(false, true),
+    compression: each(Compression.all),
+    chances: [:nothing; 5],
+  }
+
+  expect_missed_only_if_lost(
+    [rotation, rotation],
+    if each(false, true) { each(Loss.all) } else { none },
+  )
+}
+
+test "one look at any point of a compressed rotation raises no alarm, and hides none" {
+  var rotation = Rotation {
+    is_copied: each(false, true),
+    compression: :at_once,
+    chances: [:nothing; 5],
+  }
+
+  rotation.chances[each(0..5)] = :look
+  expect_missed_only_if_lost([rotation], if each(false, true) { Loss.deleted } else { none })
 }

@@ -201,11 +201,31 @@ fn Matching.starts_another(
   at: Size,
   start: Fingerprint,
 ) -> Bool {
-  for other, edit file in files {
-    if other != at and @may_hold(file, log) and file.starts_with(start) { return true }
+  for other in 0..files.size {
+    if other == at or not (@may_hold(files[other], log) and files[other].starts_with(start)) {
+      continue
+    }
+
+    if not (is_compressed_from(edit files, at, other)
+        or is_compressed_from(edit files, other, at)) {
+      return true
+    }
   }
 
   false
+}
+
+// Whether the file at `at` is just the compressed form of a rotated one.
+fn is_compressed_from(edit files: [LogFile], at: Size, rotated: Size) -> Bool {
+  plain = files[rotated]
+  is_paired = plain.is_deleted or names.is_gzip_of(files[at].name, plain.name)
+  is_paired and not plain.is_live and unpacks_to(edit files, at, rotated)
+}
+
+fn unpacks_to(edit files: [LogFile], at: Size, plain: Size) -> Bool {
+  files[at].is_compressed()
+    and files[at].size == files[plain].size
+    and is_prefix(edit files, at, plain)
 }
 
 // Finds another file of which this one is a copy, or the start of a copy.
@@ -400,10 +420,10 @@ fn Matching.hand_over(edit self, index: Size, files: [LogFile], at: Size) {
 
 fn Matching.begin_log(edit self, trail: Trail, edit files: [LogFile], at: Size) {
   kept = @find_remnant(trail, edit files[at])
+  series = @series_of_new(files, files[at])
+  pending_gap: Gap? = if @may_skip_a_log(series, edit files, at) { :missed } else { none }
   file = files[at]
   is_copy = not file.is_live and @is_taken_for_copy(files, file)
-  series = @series_of_new(files, file)
-  pending_gap: Gap? = if @may_skip_a_log(series, files, file) { :missed } else { none }
   @history.last_number += 1
   @history.logs.push(Generation {
     number: @history.last_number,
@@ -447,19 +467,33 @@ fn Matching.find_remnant(self, trail: Trail, edit file: LogFile) -> Fingerprint 
 }
 
 // Whether a log may have been deleted between a series' latest known one and this new file.
-fn Matching.may_skip_a_log(self, series: Text?, files: [LogFile], file: LogFile) -> Bool {
+fn Matching.may_skip_a_log(self, series: Text?, edit files: [LogFile], at: Size) -> Bool {
   latest = @history.latest_in(series) else return false
 
   // If the latest log has no file, it has a gap of its own.
-  previous = files[@holders.get(latest.number) else return false]
+  var previous = @holders.get(latest.number) else return false
+  if files[previous].is_deleted {
+    if files[at].is_live { return false }
 
-  // Old files are being cleared away, and the follower is more than one rotation behind.
-  if previous.is_deleted { return not file.is_live }
+    // Unless it was only compressed, old files are being cleared away, and the follower is more
+    // than one rotation behind.
+    previous = @find_compressed(edit files, previous, at) else return true
+  }
 
-  before = names.counter(previous.name) else return false
-  if names.counter(file.name) is some(after) { return (before - after).abs() > 1 }
+  before = names.counter(files[previous].name) else return false
+  if names.counter(files[at].name) is some(after) { return (before - after).abs() > 1 }
   before > 1
     and not files.any(other => @may_hold(other, latest) and names.counter(other.name) == before - 1)
+}
+
+// Finds what a deleted file was compressed into, among the files that are older than `end`.
+fn Matching.find_compressed(self, edit files: [LogFile], deleted: Size, end: Size) -> Size? {
+  for at in 0..end {
+    if files[at].is_deleted or @is_known(files, at) { continue }
+    if unpacks_to(edit files, at, deleted) { return at }
+  }
+
+  none
 }
 
 // For a rotated file that was never seen live. With no time of birth, it has to count as a copy.

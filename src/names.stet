@@ -52,6 +52,10 @@ fn mask_numbers(word: Str) -> Text {
   masked
 }
 
+pub fn is_gzip_of(name: Str, plain: Str) -> Bool {
+  base_name(name).strip_suffix(".gz") == base_name(plain)
+}
+
 // The evidence of when a file had its turn as the log. A deleted file has the last name that was
 // seen.
 pub data Age {

@@ -140,7 +140,7 @@ fn Follower.take_step(edit self, edit writer: Controller, step: Step) {
     else => {
       writer.take_step(step)
       for name in replace(edit writer.removed, []) {
-        if edit @turbine is some(turbine) { turbine.folder.removals.report(name) }
+        if edit @turbine is some(turbine) { turbine.folder.removals.report(:removed(name)) }
       }
     }
   }

@@ -41,6 +41,7 @@ pub fn Turbine.advance(edit self, archive: Archive) -> Progress {
 
   trail = Trail { archive, tag }
   var matching = Matching.new(history, trail, edit @folder.files, @tuning)
+  @folder.removals.see_compressed(edit @folder.files)
   for series in @folder.removals.missed_series(@folder.files) {
     matching.history.miss_log_after(history.last_number, series)
   }

@@ -343,7 +343,7 @@ test "a stray log that goes unreported doesn't cover for a missed one" with File
   rename("service.log", "away")
   for contents in ["B\nb\n", "B\nc\n"] {
     delete("wt.log")
-    follower.turbine.folder.removals.report("wt.log")
+    follower.turbine.folder.removals.report(:removed("wt.log"))
     append("wt.log", contents)
   }
 

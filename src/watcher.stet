@@ -3,11 +3,12 @@ import file_watch { TreeWatch }
 import system
 import tasks
 import unix
+import ./removals { Report }
 
 // What has been reported since the last round.
 pub data Reports {
-  // Each turbine whose folder has changed, with the files that were removed from it.
-  changed: Map<Text, List<Text>> = Map(),
+  // Each turbine whose folder has changed, with the files that came and went there.
+  changed: Map<Text, List<Report>> = Map(),
   are_some_lost: Bool = false,
 }
 
@@ -23,8 +24,14 @@ Pending is Inbox {
     if change.kind is :events_lost { @reports.are_some_lost = true }
     path = system.decode_file_name(change.name)
     (turbine, below) = path.cut('/')
-    edit removed = @reports.changed.get_or_insert(turbine, [])
-    if change.kind is :removed and below is some(file) { removed.push(file) }
+    edit reports = @reports.changed.get_or_insert(turbine, [])
+    file = below else return
+    match change.kind {
+      :created | :moved_here => reports.push(:arrived(file))
+      :moved_away => reports.push(:moved_away(file))
+      :removed => reports.push(:removed(file))
+      else => {}
+    }
   }
 
   fn drain(edit self) -> Reports { replace(edit @reports, Reports {}) }
