@@ -370,3 +370,16 @@ test "a log is finished from a copy that's named after no log" with FileInfo = B
   copy_and_truncate(each("wt.old.log", "previous.log.1"))
   expect follower.settle() == "b <copied>"
 }
+
+test "a log that's rewritten to the same size just as it's finished is looked at again"
+    with FileInfo = Births {} {
+  var follower = following("B\nhalf")
+  var log = copy follower.archive.place["T1"].logs[0]
+  var pass = Pass { tag: "T1", linger: 5s }
+  truncate("wt.log")
+  append("wt.log", "B\na\nb\n")
+  expect pass.finish(edit log, edit follower.turbine.folder.files[0]) fails io.Error {
+    reason: :changed,
+    ..,
+  }
+}
