@@ -55,6 +55,8 @@ pub fn add_lines(edit batch: List<u8>, origin: Origin, bytes: [u8]) -> Size {
 }
 
 pub fn add_fragment(edit batch: List<u8>, origin: Origin, text: [u8]) {
+  proved require not text.has('\n')
+
   add(edit batch, origin, :fragment, text)
 }
 
