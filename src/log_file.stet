@@ -141,6 +141,8 @@ pub fn LogFile.ends_with(edit self, tail: Tail) -> Bool {
   bytes == tail.bytes
 }
 
+pub fn LogFile.changed(self) -> io.Error { io.error(@path, :changed) }
+
 // Fails with `changed` if the file has grown since the last look.
 pub fn LogFile.confirm_size(self) {
   if @handle is some(handle) and handle.size() != @stat.size { fail handle.error(:changed) }
@@ -217,7 +219,7 @@ pub fn LogFile.may_have_line(edit self, at: Size) -> Bool {
 
 fn LogFile.read_stored(edit self, at: Size, count: Size) -> List<u8> {
   if @handle is none { @handle = open_same(@path, @stat) }
-  @handle?.read_exact(at, count) else fail io.error(@path, :changed)
+  @handle?.read_exact(at, count) else fail @changed()
 }
 
 fn LogFile.unpack<T: Owned>(edit self, use: fn(edit Unpacker, io.File) -> T fails io.Error) -> T {

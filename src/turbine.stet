@@ -167,6 +167,7 @@ fn Pass.finish(edit self, edit log: Generation, edit file: LogFile) {
 
   file.confirm_size()  // The writer may have added more before it left.
   rest = file.read_past_newline(log.archived.size)
+  if rest.has('\n') { fail file.changed() }  // It was rewritten after its lines were read.
   if not rest.is_empty() and log.reopened_at != file.size {
     records.add_fragment(edit @batch, origin(@tag, log), rest)
   }
