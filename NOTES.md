@@ -31,6 +31,7 @@ None.
 - A file that's made and removed between two looks has no `missed` gap if it was gzipped to its own name plus `.gz`, and the follower gets to see that file. With another name, or a format that can't be read, it has one.
 - Zero bytes at the start of a log are skipped, since a writer that keeps its position leaves them after a truncation.
 - A `lookalike` gap for a copy is written once the copy has been quiet for `--linger`, or its original has gone, so it may follow later lines. An `unreadable` gap has the log number 0.
+- A copy that has been quiet for `--linger` beside its original is a backup. If the original is truncated after that, its gap is `lost`, and not `copied`.
 - On a disk with no times of birth, a rotated file that was never seen live counts as a copy, and so has a `copied` gap. So does a gzipped one on any disk.
 - A log whose file has gone is remembered for 16 rotations of its series. If it comes back later than that, it's read again.
 - Hidden files, lost+found and symbolic links are ignored. A turbine whose folder is renamed is a new turbine.

@@ -27,7 +27,7 @@ It exits with 0 when it's done or told to stop, 2 for a wrong command line, and 
 The limit is that only the names decide:
 - Logs that are written side by side, but are named like `can1.log` and `can2.log`, are taken for one series. Lines that are added to the older one still land, but if it's deleted or truncated, some may go with no gap, and a half-written line may also land as a fragment.
 - Names that change in their letters, like `wt-Jan.log` and `wt-Feb.log`, aren't a series. The older one is never finished, and nor is a stray log. Its unended line waits, and deleting it gives a `lost` gap at the follower's next start.
-- A name that reads as a rotation is taken for one, and isn't followed as a live log. So don't leave a `wt.log` beside a controller that writes `wt-main.log` or `wt-20270101.log`. A rotated name that matches no log, such as `old.log.1`, may be taken for a rotation of any of them.
+- A name that reads as a rotation is taken for one, and isn't followed as a live log: it may get needless gaps, and the live log may wait while it's written. So don't leave a `wt.log` beside a controller that writes `wt-main.log` or `wt-20270101.log`. A rotated name that matches no log, such as `old.log.1`, may be taken for a rotation of any of them.
 - A file with the same contents as a log may still be taken for it, as NOTES.md describes.
 
 ## The archive

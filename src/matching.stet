@@ -39,14 +39,11 @@ pub fn Matching.new(
   edit files: [LogFile],
   tuning: Tuning,
 ) -> Matching {
+  unfinished = history.logs.filter(log => log.whole is none)
   var matching = Matching {
     history: History { ..history, spares: [] },
     missing_spares: history.spares,
-    active: Set.of(history.logs.filter_map(log => if log.whole is none {
-      log.series
-    } else {
-      none
-    })),
+    active: Set.of(unfinished.filter_map(log => log.series)),
     tuning,
   }
 
@@ -202,14 +199,10 @@ fn Matching.starts_another(
   start: Fingerprint,
 ) -> Bool {
   for other in 0..files.size {
-    if other == at or not (@may_hold(files[other], log) and files[other].starts_with(start)) {
-      continue
-    }
-
-    if not (is_compressed_from(edit files, at, other)
-        or is_compressed_from(edit files, other, at)) {
-      return true
-    }
+    if other == at or not @may_hold(files[other], log) { continue }
+    if not files[other].starts_with(start) { continue }
+    (packed, plain) = if files[at].is_compressed() { (at, other) } else { (other, at) }
+    if not is_compressed_from(edit files, packed, plain) { return true }
   }
 
   false
@@ -232,9 +225,9 @@ fn unpacks_to(edit files: [LogFile], at: Size, plain: Size) -> Bool {
 fn Matching.find_original(self, edit files: [LogFile], at: Size) -> Size? {
   for other in reverse 0..files.size {
     // Two files mustn't each be set aside for the other.
-    if other <= at and not @is_known(files, other) { continue }
-    if not @is_known(files, other) and yields_to(files[other], files[at]) { continue }
-    if not @is_known(files, other) and was_made_beside(files[other], files[at]) { continue }
+    may_be_the_copy =
+      other <= at or yields_to(files[other], files[at]) or was_made_beside(files[other], files[at])
+    if may_be_the_copy and not @is_known(files, other) { continue }
     if not (@is_past_banner(files[at].size) or @may_be_copy(files, at, other)) { continue }
     if is_prefix(edit files, at, other) { return other }
   }
