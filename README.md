@@ -1,6 +1,6 @@
 # Turbine Log Follower
 
-Follows wind turbine logs as they're renamed, copied and truncated, deleted or gzipped, and gathers each complete line into one archive, once and in its turbine's order. You can kill it at any moment. It runs on Linux.
+Follows wind turbine logs as they're renamed, copied and truncated, deleted or gzipped, and gathers each complete line into one archive, once and in its log's order. You can kill it at any moment. It runs on Linux.
 
 ## Running it
 
