@@ -1,9 +1,13 @@
 // Plays turbine T1's controller, on whichever disk the test has.
+import file_details
 import gzip
 import io
 import system
 import tasks
 import unix
+
+// Files that are made this far apart get different times from the fake disk.
+const clock_tick = 10ms
 
 // The fake disk keeps no times of birth, so this reports the ones that `append` notes.
 pub data Births { are_kept: Bool = true }
@@ -27,10 +31,10 @@ pub fn path(name: Str) -> Path {
 pub fn append(name: Str, contents: [u8]) {
   io.make_folders("farm/T1")
   is_new = not io.exists(path(name))
+  if is_new { _ = tasks.sleep(clock_tick) }
   file = io.open_to_write(path(name))
   if is_new {
-    _ = tasks.sleep(1ms)
-    expect FileControl.set_attribute(file.handle, "user.born", "{Clock.now().ms()}") is :done
+    expect FileControl.set_attribute(file.handle, "user.born", "{file.stat().modified}") is :done
   }
 
   file.add(contents)
@@ -53,8 +57,19 @@ pub fn duplicate(from: Str, to: Str) {
   append(to, io.read(path(from)))
 }
 
-pub fn compress(name: Str) {
+pub fn copy_time(from: Str, to: Str) {
+  modified = io.open(path(from)).stat().modified
+  file_details.set_times(path(to), modified, modified)
+}
+
+// As `gzip -k` does, this gives the new file the time of the plain one.
+pub fn compress_and_keep(name: Str) {
   append("{name}.gz", gzip.compress(io.read(path(name))))
+  copy_time(name, "{name}.gz")
+}
+
+pub fn compress(name: Str) {
+  compress_and_keep(name)
   delete(name)
 }
 

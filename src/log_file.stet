@@ -181,6 +181,16 @@ pub fn LogFile.predates(self, other: LogFile) -> Bool {
   existed_by is some(first) and other.id.born is some(second) and first < second
 }
 
+// Whether it's named as the compressed form of the other file.
+pub fn LogFile.is_named_after(self, plain: LogFile) -> Bool {
+  @is_compressed() and names.is_gzip_of(@name, plain.name)
+}
+
+// Whether it's compressed and has the other file's time, as gzip leaves it.
+pub fn LogFile.is_dated_after(self, plain: LogFile) -> Bool {
+  @is_compressed() and not plain.is_compressed() and @stat.modified == plain.stat.modified
+}
+
 // Returns the bytes from `at` toward `end`, a chunk at most.
 pub fn LogFile.read(edit self, at: Size, end: Size) -> List<u8> {
   require at < end <= @size

@@ -139,6 +139,7 @@ fn Matching.keep_spare(edit self, index: Size, edit file: LogFile) -> Bool {
 fn Matching.identify(edit self, trail: Trail, edit files: [LogFile], at: Size) {
   // Even an empty live file is a log, since it may be filled and deleted before the next look.
   if files[at].size == 0 and not files[at].is_live { return }
+  if find_plain_twin(edit files, at) is some(plain) { return @set_aside(edit files, at, plain) }
 
   if @find_moved(edit files, at) is some(index) {
     // A log that went from under its live name may have been truncated since this copy was made.
@@ -208,6 +209,13 @@ fn Matching.starts_another(
   false
 }
 
+// Finds the rotated file that the one at `at` was compressed from, if that's still beside it.
+fn find_plain_twin(edit files: [LogFile], at: Size) -> Size? {
+  if not files[at].is_compressed() { return none }
+  plain = try files.find_where(file => not file.is_deleted and files[at].is_named_after(file))
+  if is_compressed_from(edit files, at, plain) { plain } else { none }
+}
+
 // Whether the file at `at` is just the compressed form of a rotated one.
 fn is_compressed_from(edit files: [LogFile], at: Size, rotated: Size) -> Bool {
   plain = files[rotated]
@@ -225,8 +233,10 @@ fn unpacks_to(edit files: [LogFile], at: Size, plain: Size) -> Bool {
 fn Matching.find_original(self, edit files: [LogFile], at: Size) -> Size? {
   for other in reverse 0..files.size {
     // Two files mustn't each be set aside for the other.
-    may_be_the_copy =
-      other <= at or yields_to(files[other], files[at]) or was_made_beside(files[other], files[at])
+    may_be_the_copy = other <= at
+      or yields_to(files[other], files[at])
+      or was_made_beside(files[other], files[at])
+      or (files[other].is_named_after(files[at]) and not files[at].is_deleted)
     if may_be_the_copy and not @is_known(files, other) { continue }
     if not (@is_past_banner(files[at].size) or @may_be_copy(files, at, other)) { continue }
     if is_prefix(edit files, at, other) { return other }
@@ -252,6 +262,9 @@ fn Matching.may_be_copy(self, files: [LogFile], at: Size, original: Size) -> Boo
   if not (@may_belong(file, series) or @may_belong(files[original], file.series)) { return false }
   if yields_to(file, files[original]) { return true }
   if file.is_live { return false }
+
+  // A compressed file is as old as its plain one, so its age can't show that it's a copy.
+  if file.is_named_after(files[original]) or file.is_dated_after(files[original]) { return true }
   if files[original].is_deleted {
     if @log_in(original) is some(log) and not @is_in_order(log, files, at) { return false }
     return not file.predates(files[original])
@@ -290,12 +303,15 @@ fn Matching.set_aside(edit self, edit files: [LogFile], at: Size, original: Size
   if files[original].is_deleted { return }
   index = @history.logs.find_where(log => @holders.get(log.number) == original) else return
   log = @history.logs[index]
-  if files[at].size <= (log.whole else log.archived).size { @add_spare(index, edit files[at]) }
+  if files[at].size > (log.whole else log.archived).size { return }
+  @add_spare(edit files[at])
+  is_sure = @is_past_banner(files[at].size)
+    or (files[at].is_named_after(files[original]) and files[at].is_dated_after(files[original]))
+  if not is_sure { @history.logs[index].doubt(:lookalike) }
 }
 
-fn Matching.add_spare(edit self, index: Size, edit file: LogFile) {
+fn Matching.add_spare(edit self, edit file: LogFile) {
   @history.spares.push(Spare { file: file.id, contents: file.whole(), series: file.series })
-  if not @is_past_banner(file.size) { @history.logs[index].doubt(:lookalike) }
 }
 
 // Finds a log that has just lost its file, and was read further than this copy of it goes.
@@ -313,13 +329,15 @@ fn Matching.find_outrun(self, trail: Trail, edit file: LogFile) -> Size? {
 }
 
 fn Matching.end_at_copy(edit self, index: Size, edit file: LogFile) {
+  @add_spare(edit file)
+  is_sure = @is_past_banner(file.size)
   edit log = @history.logs[index]
   if log.whole is none {
     log.doubt(:copied)
     log.whole = log.archived
   }
 
-  @add_spare(index, edit file)
+  if not is_sure { log.doubt(:lookalike) }
 }
 
 // Finds the log that this file continues. The longest match wins, and then an unfinished log.

@@ -5,7 +5,7 @@ import system { FakeDisk, FakeLog }
 import tasks
 import ./archive { Archive }
 import ./controller {
-  Births, append, compress, delete, duplicate, path, rename, summarize, truncate,
+  Births, append, copy_time, delete, duplicate, path, rename, summarize, truncate,
 }
 import ./matching { Tuning }
 import ./turbine { Turbine }
@@ -13,11 +13,34 @@ import ./turbine { Turbine }
 with Fs, Disk, FileInfo, FileControl = FakeDisk.new(), Log = FakeLog.new()
 
 type Style = rename | copy_and_truncate | delete
-type Step = write | rotate | compress | expire | change_style | look | linger | commit | kill
+
+type Step =
+  | write
+  | rotate
+  | compress
+  | compress_and_keep
+  | expire
+  | change_style
+  | finish_job
+  | look
+  | linger
+  | commit
+  | kill
+
+// One system call of a compression.
+type Operation = add(Text, List<u8>) | copy_time(Text, Text) | remove(Text)
+
+data Habits {
+  // Whether a job takes a step for each of its operations, so that anything can come between them.
+  is_slow: Bool = false,
+  // Whether a compressed file gets the time of its plain one, as it does from gzip.
+  keeps_times: Bool = false,
+}
 
 // Each log is the banner, B, and then lines that count up through all of the logs.
 type Controller {
   style: Style,
+  habits: Habits = Habits {},
   live: Text = "wt.log",
   // If not, a file is removed by moving it to a hidden name.
   frees_inodes: Bool = true,
@@ -25,14 +48,16 @@ type Controller {
   has_bare_banners: Bool,
   lines: Int = 0,
   banners: Int = 0,
-  // The extension of each rotated file, newest first.
-  rotated: List<Text> = [],
+  // The extensions that each rotated log has files with, newest first.
+  rotated: List<List<Text>> = [],
+  // What's left of the job in hand.
+  job: List<Operation> = [],
   is_about_to_truncate: Bool = false,
   // The removals that the kernel has yet to report.
   removed: List<Text> = [],
 }
 
-fn Controller.name(self, at: Int) -> Text { "{@live}.{at + 1}{@rotated[at]}" }
+fn Controller.name(self, at: Int, suffix: Str) -> Text { "{@live}.{at + 1}{suffix}" }
 
 fn Controller.write(edit self) {
   @lines += 1
@@ -57,8 +82,11 @@ fn Controller.rotate(edit self) {
   } else if @style is :delete {
     @remove(@live)
   } else {
-    for at in reverse 0..@rotated.size { rename(@name(at), "{@live}.{at + 2}{@rotated[at]}") }
-    @rotated.insert(0, "")
+    for at, suffixes in reverse @rotated {
+      for suffix in suffixes { rename(@name(at, suffix), @name(at + 1, suffix)) }
+    }
+
+    @rotated.insert(0, [""])
     @is_about_to_truncate = @style is :copy_and_truncate
     if @is_about_to_truncate { return duplicate(@live, "{@live}.1") }
     rename(@live, "{@live}.1")
@@ -67,30 +95,48 @@ fn Controller.rotate(edit self) {
   @begin_log()
 }
 
+fn Controller.compress(edit self, keeps_plain: Bool) {
+  at = @rotated.find_last_where(suffixes => not suffixes.has(".gz")) else return
+  (plain, packed) = (@name(at, ""), @name(at, ".gz"))
+  bytes = gzip.compress(io.read(path(plain)))
+  @job = [:add(packed, []), :add(packed, bytes[..12]), :add(packed, bytes[12..])]
+  if @habits.keeps_times { @job.push(:copy_time(plain, packed)) }
+  if not keeps_plain { @job.push(:remove(plain)) }
+  @rotated[at] = if keeps_plain { ["", ".gz"] } else { [".gz"] }
+}
+
+fn Controller.proceed(edit self) {
+  match @job.remove(0) {
+    :add(name, bytes) => append(name, bytes)
+    :copy_time(from, to) => copy_time(from, to)
+    :remove(name) => @remove(name)
+  }
+}
+
 fn Controller.take_step(edit self, step: Step) {
   is_idle = not @is_about_to_truncate
   match step {
     :write => @write()
+    :finish_job => {}
+    _ if not @job.is_empty() => @proceed()
     :rotate => @rotate()
-    :compress if is_idle => if @rotated.find_last_where(suffix => suffix == "") is some(at) {
-      append("{@name(at)}.gz", gzip.compress(io.read(path(@name(at)))))
-      @remove(@name(at))
-      @rotated[at] = ".gz"
-    }
-    :expire if is_idle and not @rotated.is_empty() => {
-      @remove(@name(@rotated.size - 1))
-      _ = @rotated.pop()
+    :compress | :compress_and_keep if is_idle => @compress(step is :compress_and_keep)
+    :expire if is_idle => for suffix in @rotated.pop() else [] {
+      @remove(@name(@rotated.size, suffix))
     }
     :change_style => @style = Style.all[(Int(@style) + 1) % Style.all.size]
     else => {}
   }
+
+  if @habits.is_slow and step is not :finish_job { return }
+  while not @job.is_empty() { @proceed() }
 }
 
 fn Controller.surviving_lines(self) -> List<Int> {
   var contents = io.read(path(@live))
-  for at, suffix in @rotated {
-    stored = io.read(path(@name(at)))
-    contents.extend(if suffix == "" { stored } else { gzip.decompress(stored) })
+  for at, suffixes in @rotated {
+    stored = io.read(path(@name(at, suffixes[0])))
+    contents.extend(if suffixes[0] == "" { stored } else { gzip.decompress(stored) })
   }
 
   contents.words().filter_map(word => word.to_int())
@@ -108,7 +154,7 @@ fn script(steps: [Step]) -> List<Step> {
   all + last_steps
 }
 
-const last_steps: List<Step> = [:look, :linger, :look, :linger, :look, :look, :commit]
+const last_steps: List<Step> = [:finish_job, :look, :linger, :look, :linger, :look, :look, :commit]
 
 type Follower {
   tuning: Tuning,
@@ -179,11 +225,12 @@ fn expect_no_silent_loss(writer: Controller, summary: Str) {
 
 test "every line lands once and in order, or is gone and has a gap in its place" (
   style: Style,
+  habits: Habits,
   steps: List<Step>,
   is_banner_known: Bool,
   has_births: Bool,
 ) {
-  var writer = Controller { style, has_bare_banners: false }
+  var writer = Controller { style, habits, has_bare_banners: false }
   summary = with FileInfo = Births { are_kept: has_births } {
     play(edit writer, is_banner_known, steps)
   }
@@ -195,11 +242,12 @@ test "every line lands once and in order, or is gone and has a gap in its place"
 
 test "logs that are only a banner cause no repeats, and no loss that could have been noticed" (
   style: Style,
+  habits: Habits,
   steps: List<Step>,
   is_banner_known: Bool,
   has_births: Bool,
 ) {
-  var writer = Controller { style, has_bare_banners: true }
+  var writer = Controller { style, habits, has_bare_banners: true }
   summary = with FileInfo = Births { are_kept: has_births } {
     play(edit writer, is_banner_known, steps)
   }
@@ -212,7 +260,8 @@ test "logs that are only a banner cause no repeats, and no loss that could have 
 
 test "renames alone never leave a gap" (steps: List<Step>, is_banner_known: Bool) {
   var writer = Controller { style: :rename, has_bare_banners: true }
-  harmless = steps.filter(step => step is not :compress | :expire | :change_style)
+  harmless =
+    steps.filter(step => step is not :compress | :compress_and_keep | :expire | :change_style)
   summary = with FileInfo = Births {} { play(edit writer, is_banner_known, harmless) }
   expect not summary.contains("<")
 }
@@ -379,13 +428,16 @@ const past_failures = """
   rename rotate look write rotate expire write rotate
   copy_and_truncate rotate rotate write rotate change_style rotate change_style rotate look compress compress
   copy_and_truncate rotate write look rotate change_style change_style rotate
+  copy_and_truncate write rotate rotate compress_and_keep change_style rotate
+  delete change_style rotate compress_and_keep rotate change_style compress
   """
 
 test "sequences that once went wrong" {
   words = past_failures.lines()[each(0..past_failures.lines().size)].words().list()
   style = Style.from_name(words[0]) else panic("no such style")
   steps = words[1..].map(word => Step.from_name(word) else panic("no such step"))
-  var writer = Controller { style, has_bare_banners: each(false, true) }
+  habits = Habits { keeps_times: each(false, true) }
+  var writer = Controller { style, habits, has_bare_banners: each(false, true) }
   summary = with FileInfo = Births { are_kept: each(false, true) } {
     play(edit writer, false, steps)
   }

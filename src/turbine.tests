@@ -2,7 +2,9 @@ import gzip
 import io
 import system { FakeDisk, FakeLog }
 import tasks
-import ./controller { Births, append, compress, delete, duplicate, rename, summarize, truncate }
+import ./controller {
+  Births, append, compress, compress_and_keep, delete, duplicate, rename, summarize, truncate,
+}
 
 with Fs, Disk, FileInfo, FileControl = FakeDisk.new(), Log = FakeLog.new()
 
@@ -241,6 +243,32 @@ test "a log isn't read again when it's compressed" with FileInfo = Births {} {
   expect before + follower.settle() == "ha… B"
   follower.restart()
   expect follower.settle() == ""
+}
+
+test "a log isn't read again from a compressed file that sits beside it" with FileInfo = Births {} {
+  var follower = following("B\na1\n")
+  rename("wt.log", "wt.log.1")
+  append("wt.log", "B\nb1\n")
+  before = if each(false, true) { follower.pass() } else { "" }
+  if each(false, true) { follower.restart() }
+  compress_and_keep("wt.log.1")
+  expect before + follower.settle() == "B b1"
+  delete(each("wt.log.1", "wt.log.1.gz"))
+  follower.restart()
+  expect follower.settle() == ""
+}
+
+test "a compressed file that's left behind by its plain one isn't read again"
+    with FileInfo = Births {} {
+  var follower = following("B\na\n")
+  follower.restart()
+  rename("wt.log", "wt.log.1")
+  append("wt.log", "B\nb\n")
+  compress_and_keep("wt.log.1")
+  rename("wt.log.1", "wt.log.2")
+  rename("wt.log", "wt.log.1")
+  append("wt.log", "B\nc\n")
+  expect follower.settle() == "B b B c <lookalike>"
 }
 
 test "a restart finds what it missed in compressed files" with FileInfo = Births {} {
