@@ -380,9 +380,11 @@ fn Matching.may_take_over(
 ) -> Bool {
   if was_made_beside(files[at], files[holder]) { return false }
 
-  // The live file only seems to hold the log still, if it was truncated and has a new banner.
+  // The live file only seems to hold the log still, if it was truncated and has a new banner. If
+  // it has been renamed since, the copy is among the files before it.
   may_be_truncated = files[holder].is_current() or not files[holder].still_has(log.seen)
   is_rotation = may_be_truncated
+    and (at < holder or files[holder].is_live or files[holder].is_deleted)
     and @may_hold(files[at], log)
     and not (files[at].is_live or files[at].predates(files[holder]))
   if not (is_rotation or @is_past_banner(log.archived.size)) { return false }

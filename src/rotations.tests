@@ -430,6 +430,7 @@ const past_failures = """
   copy_and_truncate rotate write look rotate change_style change_style rotate
   copy_and_truncate write rotate rotate compress_and_keep change_style rotate
   delete change_style rotate compress_and_keep rotate change_style compress
+  delete rotate change_style change_style rotate change_style change_style rotate rotate kill rotate expire
   """
 
 test "sequences that once went wrong" {
