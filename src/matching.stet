@@ -185,7 +185,8 @@ fn Matching.find_moved(self, edit files: [LogFile], at: Size) -> Size? {
     if @holders.has(log.number) or not files[at].consists_of(contents) { continue }
     if @may_inherit(log, files, at) { return index }
     if files[at].is_live or not @may_hold(files[at], log) { continue }
-    if not @starts_another(log, edit files, at, contents) { return index }
+    was_just_compressed = log.gone_since is none and names.is_gzip_of(files[at].name, log.name)
+    if was_just_compressed or not @starts_another(log, edit files, at, contents) { return index }
   }
 
   none
@@ -236,7 +237,7 @@ fn Matching.find_original(self, edit files: [LogFile], at: Size) -> Size? {
     may_be_the_copy = other <= at
       or yields_to(files[other], files[at])
       or was_made_beside(files[other], files[at])
-      or (files[other].is_named_after(files[at]) and not files[at].is_deleted)
+      or (files[other].is_named_after(files[at]) and not yields_to(files[at], files[other]))
     if may_be_the_copy and not @is_known(files, other) { continue }
     if not (@is_past_banner(files[at].size) or @may_be_copy(files, at, other)) { continue }
     if is_prefix(edit files, at, other) { return other }

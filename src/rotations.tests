@@ -431,13 +431,15 @@ const past_failures = """
   copy_and_truncate write rotate rotate compress_and_keep change_style rotate
   delete change_style rotate compress_and_keep rotate change_style compress
   delete rotate change_style change_style rotate change_style change_style rotate rotate kill rotate expire
+  copy_and_truncate rotate rotate compress rotate change_style rotate compress change_style rotate look compress
+  rename rotate expire rotate compress compress rotate look expire expire expire rotate expire
   """
 
 test "sequences that once went wrong" {
   words = past_failures.lines()[each(0..past_failures.lines().size)].words().list()
   style = Style.from_name(words[0]) else panic("no such style")
   steps = words[1..].map(word => Step.from_name(word) else panic("no such step"))
-  habits = Habits { keeps_times: each(false, true) }
+  habits = Habits { is_slow: each(false, true), keeps_times: each(false, true) }
   var writer = Controller { style, habits, has_bare_banners: each(false, true) }
   summary = with FileInfo = Births { are_kept: each(false, true) } {
     play(edit writer, false, steps)
