@@ -28,6 +28,7 @@ None.
 - If a rotation splits a line between two files, the first part is a fragment, and the second is the new log's first line.
 - Where Linux won't say whether a file has a writer, as for a deleted file, another user's or one on NFS, it's finished once a newer log in its series has begun and it has been quiet for `--linger`. A deleted file isn't read after that.
 - All of a turbine's logs wait for a compressed file that can't be unpacked yet, until it has been quiet for `--linger`.
+- A new log that follows a hole in the rotated files' numbers waits for up to `--linger`, since a rotation may be under way. If the hole is still there, it gets a `missed` gap.
 - A file that's made and removed between two looks has no `missed` gap if it was gzipped to its own name plus `.gz`, and the follower gets to see that file. With another name, or a format that can't be read, it has one.
 - A rotated file's own `.gz` may sit beside it, as after `gzip -k`, and only the plain one is read. A short `.gz` gets a `lookalike` gap unless it has both that file's name and its time.
 - Zero bytes at the start of a log are skipped, since a writer that keeps its position leaves them after a truncation.

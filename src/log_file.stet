@@ -29,6 +29,7 @@ pub type LogFile {
   pub readonly tail: Tail = Tail {},
   // When the follower last saw it written to, renamed or deleted.
   changed_at: MonotonicTime,
+  first_seen: MonotonicTime,
   path: Path,
   stat: io.Stat,
   // An open file can still be read after it's deleted.
@@ -56,6 +57,7 @@ pub fn LogFile.open(listed: io.WalkEntry, is_live: Bool) -> LogFile {
     is_live,
     id: FileId { inode: listed.stat.inode, born },
     changed_at: Clock.monotonic(),
+    first_seen: Clock.monotonic(),
     path: listed.path,
     stat: io.Stat { ..listed.stat, size: 0 },  // So `refresh` takes all of its bytes for new.
     handle,
@@ -156,6 +158,10 @@ pub fn LogFile.forget_contents(edit self) {
 
 pub fn LogFile.is_quiet(self, linger: Duration) -> Bool {
   Clock.monotonic() - @changed_at >= linger
+}
+
+pub fn LogFile.is_familiar(self, linger: Duration) -> Bool {
+  Clock.monotonic() - @first_seen >= linger
 }
 
 // Returns none if Linux won't say, as for another user's file, or one that has no name.

@@ -23,8 +23,10 @@ pub type Matching {
   pub history: History,
   // The position of each log's file, by the log's number.
   pub readonly holders: Map<Int, Size> = Map(),
-  // Whether a copy may still be in the making.
+  // Whether a copy may still be in the making, or a rotation under way.
   pub readonly is_unsettled: Bool = false,
+  // The position and the series of each new log that has to wait for a rotation to end.
+  pub readonly deferred: Map<Size, Text?> = Map(),
   // The spares whose files haven't been found yet.
   missing_spares: List<Spare>,
   // The series that are being written.
@@ -433,9 +435,18 @@ fn Matching.hand_over(edit self, index: Size, files: [LogFile], at: Size) {
 }
 
 fn Matching.begin_log(edit self, trail: Trail, edit files: [LogFile], at: Size) {
-  kept = @find_remnant(trail, edit files[at])
   series = @series_of_new(files, files[at])
-  pending_gap: Gap? = if @may_skip_a_log(series, edit files, at) { :missed } else { none }
+  sign = @sign_of_missed_log(series, edit files, at)
+
+  // A rotator that's moving each file up by one leaves a hole until it's done.
+  may_be_shifting = sign is some(:hole) and not files[at].is_familiar(@tuning.linger)
+  if may_be_shifting or @deferred.any((_, waiting) => waiting == series) {
+    (@deferred[at], @is_unsettled) = (series, true)
+    return
+  }
+
+  kept = @find_remnant(trail, edit files[at])
+  pending_gap: Gap? = if sign is none { none } else { :missed }
   file = files[at]
   is_copy = not file.is_live and @is_taken_for_copy(files, file)
   @history.last_number += 1
@@ -480,24 +491,33 @@ fn Matching.find_remnant(self, trail: Trail, edit file: LogFile) -> Fingerprint 
   if @is_past_banner(kept.size) { kept } else { Fingerprint {} }
 }
 
-// Whether a log may have been deleted between a series' latest known one and this new file.
-fn Matching.may_skip_a_log(self, series: Text?, edit files: [LogFile], at: Size) -> Bool {
-  latest = @history.latest_in(series) else return false
+type Sign = cleared_away | hole
+
+// Says why a log may have been deleted between a series' latest known one and this new file.
+fn Matching.sign_of_missed_log(self, series: Text?, edit files: [LogFile], at: Size) -> Sign? {
+  latest = try @history.latest_in(series)
 
   // If the latest log has no file, it has a gap of its own.
-  var previous = @holders.get(latest.number) else return false
+  var previous = try @holders.get(latest.number)
   if files[previous].is_deleted {
-    if files[at].is_live { return false }
+    if files[at].is_live { return none }
 
     // Unless it was only compressed, old files are being cleared away, and the follower is more
     // than one rotation behind.
-    previous = @find_compressed(edit files, previous, at) else return true
+    previous = @find_compressed(edit files, previous, at) else return :cleared_away
   }
 
-  before = names.counter(files[previous].name) else return false
-  if names.counter(files[at].name) is some(after) { return (before - after).abs() > 1 }
-  before > 1
-    and not files.any(other => @may_hold(other, latest) and names.counter(other.name) == before - 1)
+  before = try names.counter(files[previous].name)
+  has_hole = if names.counter(files[at].name) is some(after) {
+    (before - after).abs() > 1
+  } else {
+    before > 1
+      and not files.any(
+        other => @may_hold(other, latest) and names.counter(other.name) == before - 1
+      )
+  }
+
+  if has_hole { :hole } else { none }
 }
 
 // Finds what a deleted file was compressed into, among the files that are older than `end`.

@@ -4,10 +4,9 @@ import io
 import system { FakeDisk, FakeLog }
 import tasks
 import ./archive { Archive }
-import ./controller {
-  Births, append, copy_time, delete, duplicate, path, rename, summarize, truncate,
-}
+import ./controller { Births, append, copy_time, delete, path, rename, summarize, truncate }
 import ./matching { Tuning }
+import ./removals { Report }
 import ./turbine { Turbine }
 
 with Fs, Disk, FileInfo, FileControl = FakeDisk.new(), Log = FakeLog.new()
@@ -22,13 +21,20 @@ type Step =
   | expire
   | change_style
   | finish_job
+  | start
   | look
   | linger
   | commit
   | kill
 
-// One system call of a compression.
-type Operation = add(Text, List<u8>) | copy_time(Text, Text) | remove(Text)
+// One system call of a rotation or a compression.
+type Operation =
+  | move(Text, Text)
+  | copy_log
+  | begin_log
+  | add(Text, List<u8>)
+  | copy_time(Text, Text)
+  | remove(Text)
 
 data Habits {
   // Whether a job takes a step for each of its operations, so that anything can come between them.
@@ -53,8 +59,8 @@ type Controller {
   // What's left of the job in hand.
   job: List<Operation> = [],
   is_about_to_truncate: Bool = false,
-  // The removals that the kernel has yet to report.
-  removed: List<Text> = [],
+  // What the kernel has yet to report.
+  reports: List<Report> = [],
 }
 
 fn Controller.name(self, at: Int, suffix: Str) -> Text { "{@live}.{at + 1}{suffix}" }
@@ -64,13 +70,18 @@ fn Controller.write(edit self) {
   append(@live, "{@lines}\n")
 }
 
+fn Controller.add(edit self, name: Str, contents: [u8]) {
+  if not io.exists(path(name)) { @reports.push(:arrived(name)) }
+  append(name, contents)
+}
+
 fn Controller.remove(edit self, name: Str) {
   if @frees_inodes { delete(name) } else { rename(name, ".{io.open(path(name)).stat().inode}") }
-  @removed.push(name)
+  @reports.push(:removed(name))
 }
 
 fn Controller.begin_log(edit self) {
-  append(@live, "B\n")
+  @add(@live, "B\n")
   @banners += 1
   if not @has_bare_banners { @write() }
 }
@@ -79,20 +90,22 @@ fn Controller.begin_log(edit self) {
 fn Controller.rotate(edit self) {
   if replace(edit @is_about_to_truncate, false) {
     truncate(@live)
-  } else if @style is :delete {
-    @remove(@live)
-  } else {
-    for at, suffixes in reverse @rotated {
-      for suffix in suffixes { rename(@name(at, suffix), @name(at + 1, suffix)) }
-    }
-
-    @rotated.insert(0, [""])
-    @is_about_to_truncate = @style is :copy_and_truncate
-    if @is_about_to_truncate { return duplicate(@live, "{@live}.1") }
-    rename(@live, "{@live}.1")
+    return @begin_log()
   }
 
-  @begin_log()
+  if @style is :delete {
+    @job = [:remove(@live), :begin_log]
+    return
+  }
+
+  for at, suffixes in reverse @rotated {
+    for suffix in suffixes { @job.push(:move(@name(at, suffix), @name(at + 1, suffix))) }
+  }
+
+  @rotated.insert(0, [""])
+  @is_about_to_truncate = @style is :copy_and_truncate
+  if @is_about_to_truncate { return @job.push(:copy_log) }
+  @job.extend([Operation.move(@live, @name(0, "")), :begin_log])
 }
 
 fn Controller.compress(edit self, keeps_plain: Bool) {
@@ -107,7 +120,13 @@ fn Controller.compress(edit self, keeps_plain: Bool) {
 
 fn Controller.proceed(edit self) {
   match @job.remove(0) {
-    :add(name, bytes) => append(name, bytes)
+    :move(from, to) => {
+      rename(from, to)
+      @reports.extend([Report.moved_away(from), :arrived(to)])
+    }
+    :copy_log => @add(@name(0, ""), io.read(path(@live)))
+    :begin_log => @begin_log()
+    :add(name, bytes) => @add(name, bytes)
     :copy_time(from, to) => copy_time(from, to)
     :remove(name) => @remove(name)
   }
@@ -116,9 +135,9 @@ fn Controller.proceed(edit self) {
 fn Controller.take_step(edit self, step: Step) {
   is_idle = not @is_about_to_truncate
   match step {
-    :write => @write()
+    :write if io.exists(path(@live)) => return @write()
     :finish_job => {}
-    _ if not @job.is_empty() => @proceed()
+    _ if not @job.is_empty() => {}
     :rotate => @rotate()
     :compress | :compress_and_keep if is_idle => @compress(step is :compress_and_keep)
     :expire if is_idle => for suffix in @rotated.pop() else [] {
@@ -128,8 +147,10 @@ fn Controller.take_step(edit self, step: Step) {
     else => {}
   }
 
-  if @habits.is_slow and step is not :finish_job { return }
-  while not @job.is_empty() { @proceed() }
+  while not @job.is_empty() {
+    @proceed()
+    if @habits.is_slow and step is not :finish_job { return }
+  }
 }
 
 fn Controller.surviving_lines(self) -> List<Int> {
@@ -158,9 +179,12 @@ const last_steps: List<Step> = [:finish_job, :look, :linger, :look, :linger, :lo
 
 type Follower {
   tuning: Tuning,
+  // Whether each look comes just before the reports of what it sees, as it may on a busy farm.
+  are_reports_late: Bool = false,
   // These are none after a kill.
   archive: Archive? = none,
   turbine: Turbine? = none,
+  inbox: List<Report> = [],
   // The latest name of each log, by its number.
   log_names: Map<Int, Text> = Map(),
 }
@@ -169,35 +193,52 @@ fn Follower.new(is_banner_known: Bool) -> Follower {
   Follower { tuning: Tuning { linger: 5s, banner_size: if is_banner_known { 2 } else { 1000 } } }
 }
 
+// The watch begins here, which may be well before the first look.
+fn Follower.start(edit self) {
+  if @turbine is none { @turbine = Turbine.new("T1", "farm/T1", @tuning) }
+}
+
+fn Follower.look(edit self) {
+  @start()
+  if not @are_reports_late { @take_reports() }
+  edit archive = @archive else panic("it's opened before each step")
+  edit turbine = @turbine else panic("it was just started")
+  progress = turbine.advance(archive)
+  for log in progress.history.logs { @log_names[log.number] = log.name }
+  archive.add("T1", progress.batch, progress.history)
+  @take_reports()
+}
+
+fn Follower.take_reports(edit self) {
+  edit turbine = @turbine else return
+  for report in replace(edit @inbox, []) { turbine.folder.removals.report(report) }
+}
+
 fn Follower.take_step(edit self, edit writer: Controller, step: Step) {
   if @archive is none { @archive = Archive.open("out") }
-  edit archive = @archive else panic("it was just opened")
   match step {
-    :look => {
-      var turbine = @turbine.take() else Turbine.new("T1", "farm/T1", @tuning)
-      progress = turbine.advance(archive)
-      for log in progress.history.logs { @log_names[log.number] = log.name }
-      archive.add("T1", progress.batch, progress.history)
-      @turbine = turbine
-    }
+    :start => @start()
+    :look => @look()
     :linger => _ = tasks.sleep(5s)
-    :commit => archive.commit()
-    :kill => (@archive, @turbine) = (none, none)
-    else => {
-      writer.take_step(step)
-      for name in replace(edit writer.removed, []) {
-        if edit @turbine is some(turbine) { turbine.folder.removals.report(:removed(name)) }
-      }
-    }
+    :commit => if edit @archive is some(archive) { archive.commit() }
+    :kill => (@archive, @turbine, @inbox) = (none, none, [])
+    else => writer.take_step(step)
   }
+
+  reports = replace(edit writer.reports, [])
+  if @turbine is not none { @inbox.extend(reports) }
+}
+
+fn Follower.play(edit self, edit writer: Controller, steps: [Step]) -> Text {
+  writer.begin_log()
+  for step in script(steps) { @take_step(edit writer, step) }
+  summarize(io.read("out/archive.tsv"))
 }
 
 // Returns a summary of the archive.
 fn play(edit writer: Controller, is_banner_known: Bool, steps: [Step]) -> Text {
   var follower = Follower.new(is_banner_known)
-  writer.begin_log()
-  for step in script(steps) { follower.take_step(edit writer, step) }
-  summarize(io.read("out/archive.tsv"))
+  follower.play(edit writer, steps)
 }
 
 fn expect_once_in_order(writer: Controller, summary: Str) {
@@ -258,12 +299,32 @@ test "logs that are only a banner cause no repeats, and no loss that could have 
   if has_births and not steps.has(:expire) { expect_no_silent_loss(writer, summary) }
 }
 
-test "renames alone never leave a gap" (steps: List<Step>, is_banner_known: Bool) {
-  var writer = Controller { style: :rename, has_bare_banners: true }
+// A job that stalls for the whole linger is taken to have ended, so this lets none do that.
+fn without_stalls(steps: [Step]) -> List<Step> {
+  steps.flat_map(step => if step is :linger { [Step.finish_job, :look, :linger] } else { [step] })
+}
+
+test "renames alone never leave a gap" (steps: List<Step>, habits: Habits, is_banner_known: Bool) {
+  var writer = Controller { style: :rename, habits, has_bare_banners: true }
   harmless =
     steps.filter(step => step is not :compress | :compress_and_keep | :expire | :change_style)
-  summary = with FileInfo = Births {} { play(edit writer, is_banner_known, harmless) }
+  summary = with FileInfo = Births {} {
+    play(edit writer, is_banner_known, without_stalls(harmless))
+  }
+
   expect not summary.contains("<")
+}
+
+test "a rotation that's caught between two renames isn't taken for a hole in the numbers"
+    with FileInfo = Births {} {
+  var writer = Controller {
+    style: :rename,
+    habits: Habits { is_slow: true },
+    has_bare_banners: false,
+  }
+
+  steps: List<Step> = [:kill, :rotate, :finish_job, :rotate, :look]
+  expect play(edit writer, false, steps) == "B 1 B 2 B 3"
 }
 
 // Summarizes the records that came from `live` and its rotations.
@@ -432,7 +493,7 @@ const past_failures = """
   delete change_style rotate compress_and_keep rotate change_style compress
   delete rotate change_style change_style rotate change_style change_style rotate rotate kill rotate expire
   copy_and_truncate rotate rotate compress rotate change_style rotate compress change_style rotate look compress
-  rename rotate expire rotate compress compress rotate look expire expire expire rotate expire
+  rename rotate finish_job expire rotate finish_job compress compress look finish_job expire rotate finish_job expire
   """
 
 test "sequences that once went wrong" {

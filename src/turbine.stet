@@ -56,7 +56,7 @@ pub fn Turbine.advance(edit self, archive: Archive) -> Progress {
     is_needed = if matching.log_in(at) is some(log) {
       log.whole is none
     } else {
-      not (file.is_deleted or file.is_quiet(@tuning.linger))
+      matching.deferred.has(at) or not (file.is_deleted or file.is_quiet(@tuning.linger))
     }
 
     if not is_needed { file.close() }
