@@ -563,7 +563,7 @@ fn Matching.note_sightings(edit self, files: [LogFile]) {
 
 fn Matching.may_forget(self, log: Generation) -> Bool {
   gone_since = log.gone_since else return false
-  if log.whole is none or log.pending_gap is not none { return false }
+  if log.whole is none or log.pending_gap is not none or log.precedes_missed_log { return false }
   rotations = @history.logs.count(newer => newer.number > gone_since and newer.follows(log))
   rotations >= rotations_remembered
 }

@@ -55,6 +55,8 @@ pub data Generation {
   // Its size when it was last taken to be finished, if it has been reopened since. Any fragment
   // that ends there is in the archive.
   reopened_at: Size? = none,
+  // Whether a `missed` gap is to be admitted once its lines have been read.
+  precedes_missed_log: Bool = false,
 }
 
 // Only its own series can succeed a log that has one.
@@ -118,12 +120,15 @@ pub fn History.latest_in(self, series: Text?) -> read Generation? {
 }
 
 // The missed log could belong before any of its series' later ones. If there are none, the latest
-// has the gap. One with an unknown name could belong to any series.
+// has the gap, which comes after its lines if it has been deleted. One with an unknown name could
+// belong to any series.
 pub fn History.miss_log_after(edit self, number: Int, series: Text) {
   latest = @latest_in(series)?.number
   for edit log in @logs {
     if latest is not none and log.series != series { continue }
-    if log.number > number or log.number == (latest else @last_number) { log.doubt(:missed) }
+    is_latest = log.number == (latest else @last_number)
+    if is_latest and log.was_deleted { log.precedes_missed_log = true }
+    if log.number > number or (is_latest and not log.was_deleted) { log.doubt(:missed) }
   }
 }
 

@@ -100,26 +100,42 @@ fn Pass.read_logs(edit self, edit matching: Matching, edit files: [LogFile]) -> 
     holder = copy matching.holders.get(matching.history.logs[index].number)
     edit log = matching.history.logs[index]
     if log.pending_gap.take() is some(gap) { @admit(log, gap) }
-    at = holder else {
+    if holder is some(at) {
+      match @read_log(edit log, edit files[at], has_moved_on) {
+        :behind => return :behind
+        :waiting => held.push(log.series)
+        :caught_up => {}
+      }
+    } else {
       @give_up(edit log)
-      continue
     }
 
-    edit file = files[at]
-    if log.whole?.size == file.size and (has_moved_on or not file.is_live) { continue }
-    log.reopen()
-    if not @read_lines(edit log, edit file) { return :behind }
-    if not (has_moved_on or log.is_copy) { continue }
-
-    has_writer = if log.is_copy { false } else { file.has_writer() }
-    match ending(has_writer, file.is_quiet(@linger)) {
-      :finish => @finish(edit log, edit file)
-      :hold_newer_logs => if file.is_deleted or not file.is_live { held.push(log.series) }
-      :leave_open => {}
-    }
+    if replace(edit log.precedes_missed_log, false) { @admit(log, :missed) }
   }
 
   if matching.is_unsettled or not held.is_empty() { :waiting } else { :caught_up }
+}
+
+// Returns `waiting` if the newer logs in its series have to wait for this one.
+fn Pass.read_log(
+  edit self,
+  edit log: Generation,
+  edit file: LogFile,
+  has_moved_on: Bool,
+) -> Status {
+  if log.whole?.size == file.size and (has_moved_on or not file.is_live) { return :caught_up }
+  log.reopen()
+  if not @read_lines(edit log, edit file) { return :behind }
+  if not (has_moved_on or log.is_copy) { return :caught_up }
+
+  has_writer = if log.is_copy { false } else { file.has_writer() }
+  match ending(has_writer, file.is_quiet(@linger)) {
+    :finish => @finish(edit log, edit file)
+    :hold_newer_logs => if file.is_deleted or not file.is_live { return :waiting }
+    :leave_open => {}
+  }
+
+  :caught_up
 }
 
 // A rotator may make the next log well before the writer turns to it, so one that's empty isn't

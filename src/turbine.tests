@@ -378,6 +378,18 @@ test "a stray log that goes unreported doesn't cover for a missed one" with File
   expect follower.settle() == "<missed> B c"
 }
 
+test "a log that's missed after a deleted one has its gap after that one's lines"
+    with FileInfo = Births {} {
+  var follower = following("B\n")
+  for contents in ["a\n", "B\nb\n"] {
+    append("wt.log", contents)
+    delete("wt.log")
+    follower.turbine.folder.removals.report(:removed("wt.log"))
+  }
+
+  expect follower.settle() == "a <missed>"
+}
+
 test "a log stays in its series, whatever it's renamed to" with FileInfo = Births {} {
   var follower = following("B\nha")
   name = each("previous.log", "wt.old.log", "20270101.log.old")
