@@ -266,14 +266,24 @@ fn Matching.may_be_copy(self, files: [LogFile], at: Size, original: Size) -> Boo
   if yields_to(file, files[original]) { return true }
   if file.is_live { return false }
 
-  // A compressed file is as old as its plain one, so its age can't show that it's a copy.
-  if file.is_named_after(files[original]) or file.is_dated_after(files[original]) { return true }
+  if may_be_compressed_from(files, at, original) { return true }
   if files[original].is_deleted {
     if @log_in(original) is some(log) and not @is_in_order(log, files, at) { return false }
     return not file.predates(files[original])
   }
 
   not files.any(live => @is_live_for(live, file) and file.predates(live))
+}
+
+// A compressed file is as old as its plain one, so its age can't show that it's a copy.
+fn may_be_compressed_from(files: [LogFile], at: Size, original: Size) -> Bool {
+  file = files[at]
+  plain = files[original]
+  if file.is_named_after(plain) or file.is_dated_after(plain) { return true }
+
+  // Older logs are compressed first, so one that follows its like is unlikely to be another log.
+  follows_plain = original < at and not (plain.is_live or plain.is_compressed())
+  file.is_compressed() and follows_plain and file.size == plain.size
 }
 
 // Whether `live` is being written in a series that the rotated `file` may be from.

@@ -494,6 +494,7 @@ const past_failures = """
   delete rotate change_style change_style rotate change_style change_style rotate rotate kill rotate expire
   copy_and_truncate rotate rotate compress rotate change_style rotate compress change_style rotate look compress
   rename rotate finish_job expire rotate finish_job compress compress look finish_job expire rotate finish_job expire
+  rename write rotate finish_job compress_and_keep finish_job rotate finish_job rotate look
   """
 
 test "sequences that once went wrong" {
