@@ -29,6 +29,7 @@ pub type LogFile {
   pub readonly tail: Tail = Tail {},
   // When the follower last saw it written to, renamed or deleted.
   changed_at: MonotonicTime,
+  // When the follower first saw it, or last saw it truncated.
   first_seen: MonotonicTime,
   path: Path,
   stat: io.Stat,
@@ -104,12 +105,13 @@ pub fn LogFile.mark_known(edit self) {
 // Takes in what has been written since the last look.
 pub fn LogFile.refresh(edit self) {
   stat = @handle?.stat() else return
-  if stat.size > @stat.size {
-    if not @is_intact() { @forget_contents() }
-  } else if stat != @stat or not @is_intact() {
+  if not @is_intact() {
     @forget_contents()
-  } else {
+    @first_seen = Clock.monotonic()
+  } else if stat == @stat {
     return
+  } else if stat.size <= @stat.size {
+    @forget_contents()
   }
 
   count = min(stat.size, tail_size)

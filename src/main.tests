@@ -9,7 +9,9 @@ import server/scenarios {
   CommandResult, becomes_true, main_host, power_loss, read_file, remove_file, run_command,
   start_command, wait, write_file,
 }
-import ./controller { append, compress, delete, duplicate, path, rename, summarize, truncate }
+import ./controller {
+  append, compress, compress_and_keep, delete, duplicate, path, rename, summarize, truncate,
+}
 
 with scenarios
 
@@ -376,4 +378,39 @@ test "one look at any point of a compressed rotation raises no alarm, and hides 
 
   rotation.chances[each(0..5)] = :look
   expect_missed_only_if_lost([rotation], if each(false, true) { Loss.deleted } else { none })
+}
+
+test "a compression can end between any two of a new follower's first file operations" {
+  on_farm(() => {
+    append("wt.log", "B\na\n")
+    expect gather().exit_code == 0
+    rename("wt.log", "wt.log.1")
+    append("wt.log", "B\nb\n")
+    compress_and_keep("wt.log.1")
+    _ = sim.pause_at_file_operation(
+      each(1..=100),
+      1m,
+      () => {
+        _ = start_command("farm out --linger 1s")
+        wait(4s)
+      },
+      _ => delete("wt.log.1") catch e { panic("gzip failed: {e}") },
+    )
+    expect archived().replace(" <copied>", "") == "B a B b"
+  })
+}
+
+test "a log that's lost as soon as the follower has started isn't excused by older .gz files" {
+  on_farm(() => {
+    append("wt.log.1", "B\na\n")
+    compress("wt.log.1")
+    append("wt.log", "B\nb\n")
+    _ = start_command("farm out --linger 1s")
+    wait(100ms)
+    main_host().pause(1h)
+    lose_a_log(each(Loss.all))
+    main_host().pause(0s)
+    wait(5s)
+    expect archived() == "B a <copied> B b <missed> B last"
+  })
 }

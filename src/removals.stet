@@ -1,8 +1,11 @@
 // Notices a log that was created and deleted between two looks, since the kernel then reports more
 // removals than the follower saw. One of those is excused if the file lives on, compressed.
+//
+// The watch begins before the first look, so it also reports the end of any rotation that was under
+// way. Those reports may come after that look, and are excused by what it found.
 import ./log_file { LogFile }
 import ./names
-import ./place { FileId, Tail }
+import ./place { FileId, History, Tail }
 
 // Some files go without a report, as when they're moved away. So one isn't expected for ever.
 const report_delay = 2s
@@ -18,14 +21,17 @@ pub type Removals {
   gzipped: Set<Text> = Set(),
   // The plain files that were seen to go since the last look that was settled.
   departed: List<Departure> = [],
-  is_first_look: Bool = true,
+  // When the first look was settled.
+  started_at: MonotonicTime? = none,
+  // By series, the files that may have been compressed or cleared away just before the first look.
+  head_start: Map<Text, Set<FileId>> = Map(),
 }
 
 type Departure { file: FileId, series: Text, tail: Tail }
 
 type Tally {
-  // The removals that were reported, and those that were seen.
-  reported: Size = 0,
+  // The names whose removals were reported, and how many removals were seen.
+  reported: List<Text> = [],
   seen: Size = 0,
   // How many of those reported left a gzipped file of the same name behind.
   compressions: Size = 0,
@@ -37,10 +43,10 @@ type Tally {
 
 // An excuse takes both kinds of evidence, since a gzipped file may be taken away before it's seen,
 // or be made with no plain one.
-fn Tally.surplus(self) -> Int { @reported - @seen - min(@compressions, @survivors.size) }
+fn Tally.surplus(self) -> Int { @reported.size - @seen - min(@compressions, @survivors.size) }
 
 fn Tally.expects_reports(self) -> Bool {
-  @reported < @seen + @survivors.size
+  @reported.size < @seen + @survivors.size
     and @last_seen is some(seen)
     and Clock.monotonic() - seen < report_delay
 }
@@ -55,7 +61,7 @@ pub fn Removals.report(edit self, report: Report) {
       _ = @gzipped.swap_remove(name)
       if not names.is_log(name) { return }
       edit tally = @tallies.get_or_insert(names.series(name), Tally {})
-      tally.reported += 1
+      tally.reported.push(name)
       if @gzipped.any(other => names.is_gzip_of(other, name)) { tally.compressions += 1 }
     }
   }
@@ -89,12 +95,34 @@ pub fn Removals.see_compressed(edit self, edit files: [LogFile]) {
       continue
     }
 
-    edit tally = @tallies.get_or_insert(files[at].series, Tally {})
-    tally.survivors.add(files[at].id)
-
-    // The files that were there from the start have no reports to come.
-    if not @is_first_look { tally.last_seen = Clock.monotonic() }
+    if @started_at is none {
+      @add_head_start(files[at].series, files[at].id)
+    } else {
+      edit tally = @tallies.get_or_insert(files[at].series, Tally {})
+      tally.survivors.add(files[at].id)
+      tally.last_seen = Clock.monotonic()
+    }
   }
+}
+
+// Notes each file that has gone since the last run, with nothing left to read.
+pub fn Removals.see_cleared(edit self, history: History, files: [LogFile]) {
+  if @started_at is not none { return }
+  present = Set.of(files.map(file => file.id))
+  for log in history.logs {
+    is_cleared = log.whole is not none and log.gone_since is none and not present.has(log.file)
+    if is_cleared { @add_head_start(names.series(log.name), log.file) }
+  }
+
+  for spare in history.spares {
+    if spare.series is some(series) and not present.has(spare.file) {
+      @add_head_start(series, spare.file)
+    }
+  }
+}
+
+fn Removals.add_head_start(edit self, series: Str, file: FileId) {
+  @head_start.get_or_insert(series, Set()).add(file)
 }
 
 // Finds the plain file that was compressed into the one at `at`. It may have been renamed first.
@@ -115,13 +143,22 @@ fn is_written(series: Str, files: [LogFile]) -> Bool {
   files.any(file => file.is_live and file.series == series)
 }
 
+// A head start is from rotated files, so it can't excuse the removal of a name that's being
+// written.
+fn Removals.unexcused(self, series: Str, files: [LogFile]) -> Int {
+  tally = @tallies[series]
+  of_live = tally.reported.count(name => files.any(file => file.is_live and file.name == name))
+  head_start = @head_start.get(series)?.size else 0
+  max(tally.surplus() - head_start, min(tally.surplus(), of_live))
+}
+
 // Returns each series in which a log may have been missed. Ask this after a look.
 pub fn Removals.missed_series(self, files: [LogFile]) -> List<Text> {
-  total = @tallies.values().sum(tally => tally.surplus())
+  total = @tallies.keys().sum(series => @unexcused(series, files))
   @tallies.filter_map((series, tally) => {
     // A file that's renamed out of its series and then removed is seen in one and reported in
     // another.
-    has_surplus = tally.surplus() > 0 and (is_written(series, files) or total > 0)
+    has_surplus = @unexcused(series, files) > 0 and (is_written(series, files) or total > 0)
     if has_surplus or (@are_reports_lost and tally.seen > 0) { series } else { none }
   })
 }
@@ -130,5 +167,7 @@ pub fn Removals.missed_series(self, files: [LogFile]) -> List<Text> {
 pub fn Removals.settle(edit self) {
   if @are_reports_lost { @tallies.clear() }
   @tallies.retain((_, tally) => tally.surplus() <= 0 and tally.expects_reports())
-  (@are_reports_lost, @departed, @is_first_look) = (false, [], false)
+  started_at = @started_at else Clock.monotonic()
+  if Clock.monotonic() - started_at >= report_delay { @head_start.clear() }
+  (@are_reports_lost, @departed, @started_at) = (false, [], started_at)
 }

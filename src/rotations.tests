@@ -315,6 +315,64 @@ test "renames alone never leave a gap" (steps: List<Step>, habits: Habits, is_ba
   expect not summary.contains("<")
 }
 
+test "no log is said to be missed if none was deleted, whenever the follower starts" (
+  is_copied: Bool,
+  habits: Habits,
+  steps: List<Step>,
+  are_reports_late: Bool,
+  births: Births,
+) {
+  style: Style = if is_copied { :copy_and_truncate } else { :rename }
+  var writer = Controller { style, habits, has_bare_banners: false }
+  var follower = Follower { ..Follower.new(false), are_reports_late }
+  harmless = steps.filter(step => step is not :expire | :change_style)
+  summary = with FileInfo = births { follower.play(edit writer, without_stalls(harmless)) }
+  expect not summary.contains("<missed>")
+}
+
+// A night's work for a slow controller that keeps two logs, at a step for each system call.
+const night: List<Step> = [
+  :expire,
+  :rotate,
+  :rotate,
+  :rotate,
+  :compress,
+  :compress,
+  :compress,
+  :compress,
+  :compress,
+]
+
+test "the watch can begin at any point of a compressed rotation, and the first look at any later one"
+    with FileInfo = Births {} {
+  (watched_at, looked_at) = (each(0..=night.size), each(0..=night.size))
+  if looked_at < watched_at { return }
+  is_copied = each(false, true)
+  var writer = Controller {
+    style: if is_copied { :copy_and_truncate } else { :rename },
+    habits: Habits { is_slow: true, keeps_times: true },
+    has_bare_banners: false,
+  }
+
+  var steps = List<Step>()
+  for _ in 0..2 {
+    steps.extend(
+      if is_copied { [Step.rotate, :finish_job, :rotate] } else { [Step.rotate, :finish_job] }
+    )
+    steps.extend([Step.look, :compress, :finish_job, :look, :commit])
+  }
+
+  steps.push(:kill)
+  steps += night[..watched_at]
+    + [Step.start]
+    + night[watched_at..looked_at]
+    + [Step.look]
+    + night[looked_at..]
+  var follower = Follower { ..Follower.new(false), are_reports_late: each(false, true) }
+  summary = follower.play(edit writer, steps)
+  expect summary.replace(" <copied>", "") == "B 1 B 2 B 3 B 4"
+}
+
 test "a rotation that's caught between two renames isn't taken for a hole in the numbers"
     with FileInfo = Births {} {
   var writer = Controller {
