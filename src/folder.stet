@@ -13,16 +13,18 @@ pub type Folder {
   pub files: List<LogFile> = [],
   pub removals: Removals,
   listing: List<io.WalkEntry> = [],
+  looks: Int = 0,
 }
 
 pub fn Folder.new(path: Path) -> Folder { Folder { path, removals: Removals.new() } }
 
 pub fn Folder.look(edit self) {
   @listing = list_logs(@path)
+  @looks += 1
   all_names = @listing.map(entry => entry.name)
   for edit file in @files {
     if file.is_deleted or @listing.any(entry => file.is_same(entry)) { continue }
-    file.mark_deleted()
+    file.mark_deleted(@looks)
     @removals.see(file)
   }
 

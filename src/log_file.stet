@@ -18,6 +18,8 @@ pub type LogFile {
   // Whether its name is, or last was, one that a controller writes to.
   pub readonly is_live: Bool,
   pub readonly is_deleted: Bool = false,
+  // The number of the look that found it deleted.
+  deleted_in: Int = 0,
   // Whether it has turned up since the last view that was confirmed.
   pub readonly is_new: Bool = true,
   pub readonly id: FileId,
@@ -85,7 +87,9 @@ pub fn LogFile.found_at(edit self, listed: io.WalkEntry, is_live: Bool) {
   (@name, @path, @is_live, @is_deleted) = (listed.name, listed.path, is_live, false)
 }
 
-pub fn LogFile.mark_deleted(edit self) { (@is_deleted, @changed_at) = (true, Clock.monotonic()) }
+pub fn LogFile.mark_deleted(edit self, look: Int) {
+  (@is_deleted, @deleted_in, @changed_at) = (true, look, Clock.monotonic())
+}
 
 pub fn LogFile.is_current(self) -> Bool { @is_live and not @is_deleted }
 
@@ -176,6 +180,7 @@ pub fn LogFile.age(self) -> names.Age {
     name: @name,
     is_live: @is_live,
     is_deleted: @is_deleted,
+    deleted_in: @deleted_in,
     is_compressed: @is_compressed(),
     modified: @stat.modified,
     born: @id.born,

@@ -82,7 +82,7 @@ fn Matching.may_hold(self, file: LogFile, log: Generation) -> Bool {
 }
 
 // Whether `matches` is true of the position of any file that holds a successor of this log.
-fn Matching.any_later(self, log: Generation, matches: fn(Size) -> Bool) -> Bool {
+fn Matching.any_later<E>(self, log: Generation, matches: fn(Size) -> Bool fails E) -> Bool {
   @history.logs.any(later => {
     later.follows(log) and @holders.get(later.number) is some(holder) and matches(holder)
   })
@@ -360,7 +360,7 @@ fn Matching.find_continued(self, edit files: [LogFile], at: Size) -> Size? {
     is_possible = if @holders.get(log.number) is some(holder) {
       @may_take_over(log, edit files, at, holder)
     } else {
-      @may_inherit(log, files, at) and @may_have_more(log, files, at)
+      @may_inherit(log, files, at) and @may_have_more(log, edit files, at)
     }
 
     if is_possible and files[at].starts_with(log.archived) { matches.push(index) }
@@ -373,14 +373,19 @@ fn Matching.find_continued(self, edit files: [LogFile], at: Size) -> Size? {
 }
 
 // Whether a longer file is likelier to be more of this log than another log that starts alike.
-fn Matching.may_have_more(self, log: Generation, files: [LogFile], at: Size) -> Bool {
+fn Matching.may_have_more(self, log: Generation, edit files: [LogFile], at: Size) -> Bool {
   if @is_past_banner(log.archived.size) { return true }
 
   // Old logs are deleted first, so this one went before any later one did.
-  if @any_later(log, holder => files[holder].is_deleted) { return false }
+  if @any_later(log, holder => @is_cleared_away(edit files, holder)) { return false }
 
   // A copy that was read to its end was all of its log.
   not log.is_copy or log.whole is none or log.file == files[at].id
+}
+
+// Whether the file at `at` was deleted, and not by its compression.
+fn Matching.is_cleared_away(self, edit files: [LogFile], at: Size) -> Bool {
+  files[at].is_deleted and @find_compressed(edit files, at, files.size) is none
 }
 
 // Whether the file at `at`, which isn't a prefix of the log's `holder`, has the better claim to it.

@@ -299,6 +299,116 @@ test "logs that are only a banner cause no repeats, and no loss that could have 
   if has_births and not steps.has(:expire) { expect_no_silent_loss(writer, summary) }
 }
 
+// A controller that does the same every night, as logrotate does. Runs of random steps seldom get
+// through several rotations with the follower caught in the middle of one.
+data Routine { is_copied: Bool, delays_compression: Bool, keeps_times: Bool, keeps_all: Bool }
+
+type Pause = look | save | kill | start | restart | restart_and_look
+type CallCount = Int where 0 <= it <= 12
+
+// Each is some of the controller's system calls, and then what happens to the follower.
+type Stints = List<(CallCount, Pause)> where it.size <= 16
+
+table steps_of(pause: Pause) -> List<Step> {
+  :look             => [:look]
+  :save             => [:look, :commit]
+  :kill             => [:kill]
+  :start            => [:start]
+  :restart          => [:commit, :kill, :start]
+  :restart_and_look => [:commit, :kill, :look]
+}
+
+fn Routine.controller(self) -> Controller {
+  Controller {
+    style: if @is_copied { :copy_and_truncate } else { :rename },
+    habits: Habits { is_slow: true, keeps_times: @keeps_times },
+    has_bare_banners: false,
+  }
+}
+
+fn Routine.next_step(self, writer: Controller) -> Step {
+  uncompressed = writer.rotated.count(suffixes => not suffixes.has(".gz"))
+  if writer.is_about_to_truncate { return :rotate }
+  if uncompressed > if @delays_compression { 1 } else { 0 } { return :compress }
+  if writer.rotated.size > 3 and not @keeps_all { return :expire }
+  if writer.lines < 2 * writer.banners { :write } else { :rotate }
+}
+
+fn Follower.play_routine(
+  edit self,
+  edit writer: Controller,
+  routine: Routine,
+  stints: [(CallCount, Pause)],
+) -> Text {
+  writer.begin_log()
+  for step in steps_of(:save) { @take_step(edit writer, step) }
+  for (count, pause) in stints {
+    for _ in 0..count {
+      @take_step(
+        edit writer,
+        if writer.job.is_empty() { routine.next_step(writer) } else { :rotate },
+      )
+    }
+
+    for step in steps_of(pause) { @take_step(edit writer, step) }
+  }
+
+  for step in last_steps { @take_step(edit writer, step) }
+  summarize(io.read("out/archive.tsv"))
+}
+
+fn expect_routine_to_land(
+  routine: Routine,
+  stints: [(CallCount, Pause)],
+  is_banner_known: Bool,
+  are_reports_late: Bool,
+  births: Births,
+) {
+  var writer = routine.controller()
+  var follower = Follower { ..Follower.new(is_banner_known), are_reports_late }
+  summary = with FileInfo = births { follower.play_routine(edit writer, routine, stints) }
+  expect_once_in_order(writer, summary)
+  expect_gaps_in_place(writer, summary)
+  if routine.keeps_all {
+    expect not (summary.contains("<missed>") or summary.contains("<lost>"))
+  }
+}
+
+test "every line of a nightly routine lands once and in order, wherever the follower is restarted" (
+  routine: Routine,
+  stints: Stints,
+  is_banner_known: Bool,
+  are_reports_late: Bool,
+  births: Births,
+) {
+  expect_routine_to_land(routine, stints, is_banner_known, are_reports_late, births)
+}
+
+// Each line is the stints of a routine, which generated runs once found a fault with.
+const past_stints = """
+  12:save 4:save 4:kill 4:save
+  9:kill 9:save 4:start 11:start 9:start
+  """
+
+test "routines that once went wrong" {
+  stints = past_stints.lines()[each(0..past_stints.lines().size)].words().map(word => {
+    (count, some(pause)) = word.cut(':') else panic("no colon")
+    (
+      CallCount(count.to_int() else panic("no count")),
+      Pause.from_name(pause) else panic("no such pause"),
+    )
+  })
+
+  routine = Routine {
+    is_copied: each(false, true),
+    delays_compression: each(false, true),
+    keeps_times: each(false, true),
+    keeps_all: false,
+  }
+
+  expect_routine_to_land(routine, stints, false, false, Births { are_kept: each(false, true) })
+}
+
 // A job that stalls for the whole linger is taken to have ended, so this lets none do that.
 fn without_stalls(steps: [Step]) -> List<Step> {
   steps.flat_map(step => if step is :linger { [Step.finish_job, :look, :linger] } else { [step] })
