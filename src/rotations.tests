@@ -6,6 +6,7 @@ import tasks
 import ./archive { Archive }
 import ./controller { Births, append, copy_time, delete, path, rename, summarize, truncate }
 import ./matching { Tuning }
+import ./records { Gap }
 import ./removals { Report }
 import ./turbine { Turbine }
 
@@ -43,6 +44,26 @@ data Habits {
   keeps_times: Bool = false,
 }
 
+// What has happened to a log that could justify a gap. Something is early if it came before the
+// archive had a line of a later log, which shows that the follower is done with this one.
+data Fate {
+  first_line: Int,
+  is_copied: Bool = false,
+  is_renamed_early: Bool = false,
+  is_gzipped_early: Bool = false,
+  is_deleted_early: Bool = false,
+  // Whether it has, or had, a .gz that no look has seen. For all one can tell, that was another
+  // log.
+  has_unseen_file: Bool = false,
+  // Whether it was copied or gzipped while the archive had no more than its banner.
+  is_replaced_unread: Bool = false,
+  // Whether a copy that gzip's name and time don't vouch for sat beside it for the linger.
+  is_backed_up: Bool = false,
+}
+
+// `log` counts from 0.
+data Rotated { log: Size, suffixes: List<Text> = [""] }
+
 // Each log is the banner, B, and then lines that count up through all of the logs.
 type Controller {
   style: Style,
@@ -54,8 +75,13 @@ type Controller {
   has_bare_banners: Bool,
   lines: Int = 0,
   banners: Int = 0,
-  // The extensions that each rotated log has files with, newest first.
-  rotated: List<List<Text>> = [],
+  fates: List<Fate> = [],
+  // The last line in the archive.
+  landed: Int = 0,
+  // Whether a job has stood still for the linger.
+  has_stalled: Bool = false,
+  // Newest first.
+  rotated: List<Rotated> = [],
   // What's left of the job in hand.
   job: List<Operation> = [],
   is_about_to_truncate: Bool = false,
@@ -83,7 +109,37 @@ fn Controller.remove(edit self, name: Str) {
 fn Controller.begin_log(edit self) {
   @add(@live, "B\n")
   @banners += 1
+  @fates.push(Fate { first_line: @lines + 1 })
   if not @has_bare_banners { @write() }
+}
+
+fn Controller.is_early(self, log: Size) -> Bool {
+  not (@fates.get(log + 1) is some(next) and @landed >= next.first_line)
+}
+
+fn Controller.note_replacement(edit self, log: Size) {
+  if @landed < @fates[log].first_line { @fates[log].is_replaced_unread = true }
+}
+
+fn Controller.note_look(edit self) {
+  for rotated in @rotated { @fates[rotated.log].has_unseen_file = false }
+}
+
+// A .gz that's kept beside its plain file isn't in the saved place until it has been quiet.
+fn Controller.note_kill(edit self) {
+  for rotated in @rotated {
+    if rotated.suffixes.size > 1 { @fates[rotated.log].has_unseen_file = true }
+  }
+}
+
+fn Controller.note_linger(edit self) {
+  if not @job.is_empty() { @has_stalled = true }
+  if @is_about_to_truncate { @fates[@banners - 1].is_backed_up = true }
+  for rotated in @rotated {
+    if rotated.suffixes.size > 1 and not @habits.keeps_times {
+      @fates[rotated.log].is_backed_up = true
+    }
+  }
 }
 
 // A copy and its truncation are two steps, so that anything can come between them.
@@ -93,29 +149,49 @@ fn Controller.rotate(edit self) {
     return @begin_log()
   }
 
+  log = @banners - 1
   if @style is :delete {
+    @fates[log].is_deleted_early = true
     @job = [:remove(@live), :begin_log]
     return
   }
 
-  for at, suffixes in reverse @rotated {
-    for suffix in suffixes { @job.push(:move(@name(at, suffix), @name(at + 1, suffix))) }
+  for at, rotated in reverse @rotated {
+    // For a moment, a .gz that was kept won't have its plain file's name.
+    if rotated.suffixes.size > 1 and @habits.is_slow { @fates[rotated.log].is_backed_up = true }
+    for suffix in rotated.suffixes { @job.push(:move(@name(at, suffix), @name(at + 1, suffix))) }
   }
 
-  @rotated.insert(0, [""])
+  @rotated.insert(0, Rotated { log })
   @is_about_to_truncate = @style is :copy_and_truncate
-  if @is_about_to_truncate { return @job.push(:copy_log) }
+  if @is_about_to_truncate {
+    @fates[log].is_copied = true
+    @note_replacement(log)
+    return @job.push(:copy_log)
+  }
+
+  @fates[log].is_renamed_early = true
   @job.extend([Operation.move(@live, @name(0, "")), :begin_log])
 }
 
 fn Controller.compress(edit self, keeps_plain: Bool) {
-  at = @rotated.find_last_where(suffixes => not suffixes.has(".gz")) else return
+  at = @rotated.find_last_where(rotated => not rotated.suffixes.has(".gz")) else return
   (plain, packed) = (@name(at, ""), @name(at, ".gz"))
   bytes = gzip.compress(io.read(path(plain)))
   @job = [:add(packed, []), :add(packed, bytes[..12]), :add(packed, bytes[12..])]
   if @habits.keeps_times { @job.push(:copy_time(plain, packed)) }
   if not keeps_plain { @job.push(:remove(plain)) }
-  @rotated[at] = if keeps_plain { ["", ".gz"] } else { [".gz"] }
+  @rotated[at].suffixes = if keeps_plain { ["", ".gz"] } else { [".gz"] }
+  log = @rotated[at].log
+  @fates[log].is_gzipped_early = @is_early(log) and not keeps_plain
+  @fates[log].has_unseen_file = true
+  @note_replacement(log)
+}
+
+fn Controller.expire(edit self) {
+  oldest = @rotated.pop() else return
+  for suffix in oldest.suffixes { @remove(@name(@rotated.size, suffix)) }
+  @fates[oldest.log].is_deleted_early = @is_early(oldest.log)
 }
 
 fn Controller.proceed(edit self) {
@@ -140,9 +216,7 @@ fn Controller.take_step(edit self, step: Step) {
     _ if not @job.is_empty() => {}
     :rotate => @rotate()
     :compress | :compress_and_keep if is_idle => @compress(step is :compress_and_keep)
-    :expire if is_idle => for suffix in @rotated.pop() else [] {
-      @remove(@name(@rotated.size, suffix))
-    }
+    :expire if is_idle => @expire()
     :change_style => @style = Style.all[(Int(@style) + 1) % Style.all.size]
     else => {}
   }
@@ -155,9 +229,9 @@ fn Controller.take_step(edit self, step: Step) {
 
 fn Controller.surviving_lines(self) -> List<Int> {
   var contents = io.read(path(@live))
-  for at, suffixes in @rotated {
-    stored = io.read(path(@name(at, suffixes[0])))
-    contents.extend(if suffixes[0] == "" { stored } else { gzip.decompress(stored) })
+  for at, rotated in @rotated {
+    stored = io.read(path(@name(at, rotated.suffixes[0])))
+    contents.extend(if rotated.suffixes[0] == "" { stored } else { gzip.decompress(stored) })
   }
 
   contents.words().filter_map(word => word.to_int())
@@ -176,6 +250,20 @@ fn script(steps: [Step]) -> List<Step> {
 }
 
 const last_steps: List<Step> = [:finish_job, :look, :linger, :look, :linger, :look, :look, :commit]
+
+// `log` is the archive's number for it.
+data Record { log: Int, line: Int?, gap: Gap? }
+
+fn read_records() -> List<Record> {
+  io.read_text("out/archive.tsv").lines().map(record => {
+    [_, origin, kind, text] = record.split('\t').list() else panic("malformed: {record}")
+    Record {
+      log: origin.cut(':').0.to_int() else panic("malformed: {record}"),
+      line: if kind == "line" { text.to_int() } else { none },
+      gap: if kind == "gap" { Gap.from_name(text.cut(':').0) } else { none },
+    }
+  })
+}
 
 type Follower {
   tuning: Tuning,
@@ -218,10 +306,22 @@ fn Follower.take_step(edit self, edit writer: Controller, step: Step) {
   if @archive is none { @archive = Archive.open("out") }
   match step {
     :start => @start()
-    :look => @look()
-    :linger => _ = tasks.sleep(5s)
-    :commit => if edit @archive is some(archive) { archive.commit() }
-    :kill => (@archive, @turbine, @inbox) = (none, none, [])
+    :look => {
+      writer.note_look()
+      @look()
+    }
+    :linger => {
+      writer.note_linger()
+      _ = tasks.sleep(5s)
+    }
+    :commit => {
+      if edit @archive is some(archive) { archive.commit() }
+      writer.landed = read_records().filter_map(record => record.line).max() else 0
+    }
+    :kill => {
+      writer.note_kill()
+      (@archive, @turbine, @inbox) = (none, none, [])
+    }
     else => writer.take_step(step)
   }
 
@@ -264,6 +364,40 @@ fn expect_no_silent_loss(writer: Controller, summary: Str) {
   expect summary.contains("<") or summary.words().count() == writer.lines + writer.banners
 }
 
+// Whether the controller did anything to this log that could justify this gap.
+fn Controller.justifies(self, gap: Gap, log: Size, has_births: Bool) -> Bool {
+  fate = @fates[log]
+  match gap {
+    :lost => fate.is_deleted_early or (fate.is_copied and fate.is_backed_up)
+    :copied => fate.is_copied or fate.is_gzipped_early or (fate.is_renamed_early and not has_births)
+    :missed => @has_stalled
+      or @fates.first_items(log + 2).any(near => near.is_deleted_early or near.has_unseen_file)
+    :lookalike => fate.is_replaced_unread or fate.is_backed_up or not has_births
+    :unreadable => false
+  }
+}
+
+// This needs each log to have a line of its own.
+fn expect_no_false_alarm(writer: Controller, has_births: Bool) {
+  records = read_records()
+  landed = records.filter_map(record => record.line)
+  for record in records {
+    gap = record.gap else continue
+    if gap is :unreadable and writer.has_stalled { continue }
+    of_log = records.filter(other => other.log == record.log)
+    if gap is :copied { expect of_log.count(other => other.gap == gap) == 1 }
+    if of_log.filter_map(other => other.line).first() is some(line) {
+      log = writer.fates.find_last_where(fate => fate.first_line <= line) else panic("no such line")
+
+      // Once a whole log has gone unread, the doubt is real, whichever reason is given.
+      meets_loss = writer.fates.first_items(log + 2).any(fate => not landed.has(fate.first_line))
+      expect meets_loss or writer.justifies(gap, log, has_births)
+    } else {
+      expect writer.fates.any(fate => fate.is_deleted_early)
+    }
+  }
+}
+
 test "every line lands once and in order, or is gone and has a gap in its place" (
   style: Style,
   habits: Habits,
@@ -279,6 +413,7 @@ test "every line lands once and in order, or is gone and has a gap in its place"
   expect_once_in_order(writer, summary)
   expect_gaps_in_place(writer, summary)
   expect_no_silent_loss(writer, summary)
+  expect_no_false_alarm(writer, has_births)
 }
 
 test "logs that are only a banner cause no repeats, and no loss that could have been noticed" (
@@ -327,7 +462,7 @@ fn Routine.controller(self) -> Controller {
 }
 
 fn Routine.next_step(self, writer: Controller) -> Step {
-  uncompressed = writer.rotated.count(suffixes => not suffixes.has(".gz"))
+  uncompressed = writer.rotated.count(rotated => not rotated.suffixes.has(".gz"))
   if writer.is_about_to_truncate { return :rotate }
   if uncompressed > if @delays_compression { 1 } else { 0 } { return :compress }
   if writer.rotated.size > 3 and not @keeps_all { return :expire }
@@ -369,9 +504,7 @@ fn expect_routine_to_land(
   summary = with FileInfo = births { follower.play_routine(edit writer, routine, stints) }
   expect_once_in_order(writer, summary)
   expect_gaps_in_place(writer, summary)
-  if routine.keeps_all {
-    expect not (summary.contains("<missed>") or summary.contains("<lost>"))
-  }
+  expect_no_false_alarm(writer, births.are_kept)
 }
 
 test "every line of a nightly routine lands once and in order, wherever the follower is restarted" (
