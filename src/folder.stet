@@ -5,7 +5,7 @@
 import io
 import ./log_file { LogFile }
 import ./names
-import ./removals { Removals }
+import ./removals { Departure, Removals }
 
 // `files` is oldest first, and includes deleted ones that are still open.
 pub type Folder {
@@ -28,6 +28,11 @@ pub fn Folder.look(edit self) {
     @removals.see(file)
   }
 
+  // A closed file seems to be a new one once it has been written to.
+  closed = @files.filter_map(file => {
+    if file.is_deleted and not file.is_open() { Departure.of(file) } else { none }
+  })
+
   @files.retain(file => file.is_open() or not file.is_deleted)
 
   // Live names come last, so that a file with two names goes by its live one.
@@ -36,7 +41,12 @@ pub fn Folder.look(edit self) {
     if edit @files.first_where(file => file.is_same(entry)) is some(known) {
       known.found_at(entry, is_live)
     } else {
-      @files.push(LogFile.open(entry, is_live))
+      file = LogFile.open(entry, is_live)
+      if closed.first_where(gone => file.continues(gone.file, gone.tail)) is some(gone) {
+        @removals.unsee(gone)
+      }
+
+      @files.push(file)
     }
   }
 

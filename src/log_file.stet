@@ -79,6 +79,12 @@ pub fn LogFile.is_same(self, listed: io.WalkEntry) -> Bool {
   @stat == listed.stat and (listed.name == @name or not names.is_live(listed.name, []))
 }
 
+// Whether this is a file that was closed with this tail, and not another that has its inode.
+pub fn LogFile.continues(self, id: FileId, tail: Tail) -> Bool {
+  if @id != id { return false }
+  @id.born is not none or (@handle?.size() is some(size) and size > tail.end and @still_has(tail))
+}
+
 pub fn LogFile.found_at(edit self, listed: io.WalkEntry, is_live: Bool) {
   if listed.name != @name {
     (@series, @changed_at) = (names.series(listed.name), Clock.monotonic())

@@ -27,7 +27,11 @@ pub type Removals {
   head_start: Map<Text, Set<FileId>> = Map(),
 }
 
-type Departure { file: FileId, series: Text, tail: Tail }
+pub data Departure { file: FileId, series: Text, tail: Tail }
+
+pub fn Departure.of(gone: LogFile) -> Departure {
+  Departure { file: gone.id, series: gone.series, tail: gone.tail }
+}
 
 type Tally {
   // The names whose removals were reported, and how many removals were seen.
@@ -75,9 +79,13 @@ pub fn Removals.lose_reports(edit self) {
 pub fn Removals.see(edit self, gone: LogFile) {
   edit tally = @tallies.get_or_insert(gone.series, Tally {})
   (tally.seen, tally.last_seen) = (tally.seen + 1, Clock.monotonic())
-  if not gone.is_compressed() {
-    @departed.push(Departure { file: gone.id, series: gone.series, tail: gone.tail })
-  }
+  if not gone.is_compressed() { @departed.push(Departure.of(gone)) }
+}
+
+// Takes back a removal that was just seen, of a file that had only been written to.
+pub fn Removals.unsee(edit self, gone: Departure) {
+  @tallies[gone.series].seen -= 1
+  @departed.retain(other => other != gone)
 }
 
 // Notes each new compressed file whose plain one was never seen. If that one was seen, its removal

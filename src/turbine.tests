@@ -378,6 +378,21 @@ test "a stray log that goes unreported doesn't cover for a missed one" with File
   expect follower.settle() == "<missed> B c"
 }
 
+test "a late line in a finished log doesn't cover for a missed one"
+    with FileInfo = Births { are_kept: each(false, true) } {
+  append("wt.log.1", "B\nz\n")
+  var follower = following("B\na\n")
+  append("wt.log.1", "late\n")
+  expect follower.pass().contains("late")
+  for contents in ["B\nb\n", "B\nc\n"] {
+    delete("wt.log")
+    follower.turbine.folder.removals.report(:removed("wt.log"))
+    append("wt.log", contents)
+  }
+
+  expect follower.settle() == "<missed> B c"
+}
+
 test "a log that's missed after a deleted one has its gap after that one's lines"
     with FileInfo = Births {} {
   var follower = following("B\n")
