@@ -239,7 +239,7 @@ fn Matching.find_original(self, edit files: [LogFile], at: Size) -> Size? {
     may_be_the_copy = other <= at
       or yields_to(files[other], files[at])
       or was_made_beside(files[other], files[at])
-      or (files[other].is_named_after(files[at]) and not yields_to(files[at], files[other]))
+      or (may_be_compressed_from(files, other, at) and not yields_to(files[at], files[other]))
     if may_be_the_copy and not @is_known(files, other) { continue }
     if not (@is_past_banner(files[at].size) or @may_be_copy(files, at, other)) { continue }
     if is_prefix(edit files, at, other) { return other }

@@ -796,6 +796,7 @@ const past_failures = """
   copy_and_truncate rotate rotate compress rotate change_style rotate compress change_style rotate look compress
   rename rotate finish_job expire rotate finish_job compress compress look finish_job expire rotate finish_job expire
   rename write rotate finish_job compress_and_keep finish_job rotate finish_job rotate look
+  rename rotate finish_job expire rotate finish_job compress_and_keep finish_job rotate look
   """
 
 test "sequences that once went wrong" {
@@ -804,12 +805,12 @@ test "sequences that once went wrong" {
   steps = words[1..].map(word => Step.from_name(word) else panic("no such step"))
   habits = Habits { is_slow: each(false, true), keeps_times: each(false, true) }
   var writer = Controller { style, habits, has_bare_banners: each(false, true) }
-  summary = with FileInfo = Births { are_kept: each(false, true) } {
-    play(edit writer, false, steps)
-  }
-
+  births = Births { are_kept: each(false, true) }
+  summary = with FileInfo = births { play(edit writer, false, steps) }
   expect_once_in_order(writer, summary)
-  if not writer.has_bare_banners { expect_gaps_in_place(writer, summary) }
+  if writer.has_bare_banners { return }
+  expect_gaps_in_place(writer, summary)
+  expect_no_false_alarm(writer, births.are_kept)
 }
 
 test "a banner that's copied, written again and deleted isn't lost silently"
