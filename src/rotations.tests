@@ -542,9 +542,14 @@ test "routines that once went wrong" {
   expect_routine_to_land(routine, stints, false, false, Births { are_kept: each(false, true) })
 }
 
-// A job that stalls for the whole linger is taken to have ended, so this lets none do that.
+// A job that stalls for the whole linger is taken to have ended, so this lets none do that. Nor
+// does a running follower leave a report unread for that long.
 fn without_stalls(steps: [Step]) -> List<Step> {
-  steps.flat_map(step => if step is :linger { [Step.finish_job, :look, :linger] } else { [step] })
+  steps.flat_map(step => if step is :linger {
+    [Step.finish_job, :look, :look, :linger]
+  } else {
+    [step]
+  })
 }
 
 test "renames alone never leave a gap" (steps: List<Step>, habits: Habits, is_banner_known: Bool) {
@@ -614,6 +619,25 @@ test "the watch can begin at any point of a compressed rotation, and the first l
   var follower = Follower { ..Follower.new(false), are_reports_late: each(false, true) }
   summary = follower.play(edit writer, steps)
   expect summary.replace(" <copied>", "") == "B 1 B 2 B 3 B 4"
+}
+
+test "a late report from before the first look isn't taken for that of the next removal"
+    with FileInfo = Births {} {
+  var writer = Controller { style: :rename, has_bare_banners: false }
+  var follower = Follower { ..Follower.new(false), are_reports_late: true }
+  steps: List<Step> = [
+    :rotate,
+    :rotate,
+    :look,
+    :commit,
+    :kill,
+    :start,
+    :compress,
+    :look,
+    :expire,
+    :look,
+  ]
+  expect follower.play(edit writer, steps + [Step.look]) == "B 1 B 2 B 3"
 }
 
 test "a rotation that's caught between two renames isn't taken for a hole in the numbers"
