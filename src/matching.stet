@@ -66,6 +66,15 @@ pub fn Matching.log_in(self, at: Size) -> read Generation? {
   @history.logs.first_where(log => @holders.get(log.number) == at)
 }
 
+// Returns the series of each file that has just gone with nothing left to read.
+pub fn Matching.cleared_since(self, before: History) -> List<Text> {
+  logs = before.logs.filter(log => {
+    log.whole is not none and log.gone_since is none and not @holders.has(log.number)
+  })
+
+  logs.map(log => names.series(log.name)) + @missing_spares.filter_map(spare => spare.series)
+}
+
 fn Matching.is_known(self, files: [LogFile], at: Size) -> Bool {
   @log_in(at) is not none or @history.spares.any(spare => spare.file == files[at].id)
 }

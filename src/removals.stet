@@ -5,7 +5,7 @@
 // way. Those reports may come after that look, and are excused by what it found.
 import ./log_file { LogFile }
 import ./names
-import ./place { FileId, History, Tail }
+import ./place { FileId, Tail }
 
 // Some files go without a report, as when they're moved away. So one isn't expected for ever.
 const report_delay = 2s
@@ -23,8 +23,8 @@ pub type Removals {
   departed: List<Departure> = [],
   // When the first look was settled.
   started_at: MonotonicTime? = none,
-  // By series, the files that may have been compressed or cleared away just before the first look.
-  head_start: Map<Text, Set<FileId>> = Map(),
+  // By series, how many files may have been compressed or cleared away just before the first look.
+  head_start: Map<Text, Int> = Map(),
 }
 
 pub data Departure { file: FileId, series: Text, tail: Tail }
@@ -91,6 +91,7 @@ pub fn Removals.unsee(edit self, gone: Departure) {
 // Notes each new compressed file whose plain one was never seen. If that one was seen, its removal
 // is too, and mustn't be excused twice.
 pub fn Removals.see_compressed(edit self, edit files: [LogFile]) {
+  if @started_at is none { @head_start.clear() }  // An earlier try may have counted them.
   var unmatched = copy @departed
   for at in 0..files.size {
     if not (files[at].is_new and files[at].is_compressed()) or files[at].is_unreadable { continue }
@@ -104,7 +105,7 @@ pub fn Removals.see_compressed(edit self, edit files: [LogFile]) {
     }
 
     if @started_at is none {
-      @add_head_start(files[at].series, files[at].id)
+      @head_start.increment(files[at].series)
     } else {
       edit tally = @tallies.get_or_insert(files[at].series, Tally {})
       tally.survivors.add(files[at].id)
@@ -113,24 +114,11 @@ pub fn Removals.see_compressed(edit self, edit files: [LogFile]) {
   }
 }
 
-// Notes each file that has gone since the last run, with nothing left to read.
-pub fn Removals.see_cleared(edit self, history: History, files: [LogFile]) {
+// Notes the series of each file that has gone with nothing left to read. Call `see_compressed`
+// first.
+pub fn Removals.see_cleared(edit self, cleared: [Text]) {
   if @started_at is not none { return }
-  present = Set.of(files.map(file => file.id))
-  for log in history.logs {
-    is_cleared = log.whole is not none and log.gone_since is none and not present.has(log.file)
-    if is_cleared { @add_head_start(names.series(log.name), log.file) }
-  }
-
-  for spare in history.spares {
-    if spare.series is some(series) and not present.has(spare.file) {
-      @add_head_start(series, spare.file)
-    }
-  }
-}
-
-fn Removals.add_head_start(edit self, series: Str, file: FileId) {
-  @head_start.get_or_insert(series, Set()).add(file)
+  for series in cleared { @head_start.increment(series) }
 }
 
 // Finds the plain file that was compressed into the one at `at`. It may have been renamed first.
@@ -156,7 +144,7 @@ fn is_written(series: Str, files: [LogFile]) -> Bool {
 fn Removals.unexcused(self, series: Str, files: [LogFile]) -> Int {
   tally = @tallies[series]
   of_live = tally.reported.count(name => files.any(file => file.is_live and file.name == name))
-  head_start = @head_start.get(series)?.size else 0
+  head_start = @head_start.get(series) else 0
   max(tally.surplus() - head_start, min(tally.surplus(), of_live))
 }
 

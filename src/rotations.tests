@@ -52,8 +52,8 @@ data Fate {
   is_renamed_early: Bool = false,
   is_gzipped_early: Bool = false,
   is_deleted_early: Bool = false,
-  // Whether it has, or had, a .gz that no look has seen. For all one can tell, that was another
-  // log.
+  // Whether it has, or had, a .gz that no look has seen whole. For all one can tell, that was
+  // another log.
   has_unseen_file: Bool = false,
   // Whether it was copied or gzipped while the archive had no more than its banner.
   is_replaced_unread: Bool = false,
@@ -122,6 +122,7 @@ fn Controller.note_replacement(edit self, log: Size) {
 }
 
 fn Controller.note_look(edit self) {
+  if not @job.is_empty() { return }
   for rotated in @rotated { @fates[rotated.log].has_unseen_file = false }
 }
 
@@ -521,6 +522,7 @@ test "every line of a nightly routine lands once and in order, wherever the foll
 const past_stints = """
   12:save 4:save 4:kill 4:save
   9:kill 9:save 4:start 11:start 9:start
+  2:restart 11:restart 4:save 1:restart 10:restart 10:start 4:save
   """
 
 test "routines that once went wrong" {

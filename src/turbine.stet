@@ -42,7 +42,7 @@ pub fn Turbine.advance(edit self, archive: Archive) -> Progress {
   trail = Trail { archive, tag }
   var matching = Matching.new(history, trail, edit @folder.files, @tuning)
   @folder.removals.see_compressed(edit @folder.files)
-  @folder.removals.see_cleared(history, @folder.files)
+  @folder.removals.see_cleared(matching.cleared_since(history))
   for series in @folder.removals.missed_series(@folder.files) {
     matching.history.miss_log_after(history.last_number, series)
   }
