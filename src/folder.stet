@@ -22,16 +22,15 @@ pub fn Folder.look(edit self) {
   @listing = list_logs(@path)
   @looks += 1
   all_names = @listing.map(entry => entry.name)
+
+  // A closed file seems to have gone, and another to have come, once it has been written to.
+  var closed = List<Departure>()
   for edit file in @files {
     if file.is_deleted or @listing.any(entry => file.is_same(entry)) { continue }
     file.mark_deleted(@looks)
     @removals.see(file)
+    if not file.is_open() { closed.push(Departure.of(file)) }
   }
-
-  // A closed file seems to be a new one once it has been written to.
-  closed = @files.filter_map(file => {
-    if file.is_deleted and not file.is_open() { Departure.of(file) } else { none }
-  })
 
   @files.retain(file => file.is_open() or not file.is_deleted)
 

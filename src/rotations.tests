@@ -823,6 +823,7 @@ const past_failures = """
   rename rotate finish_job expire rotate finish_job compress compress look finish_job expire rotate finish_job expire
   rename write rotate finish_job compress_and_keep finish_job rotate finish_job rotate look
   rename rotate finish_job expire rotate finish_job compress_and_keep finish_job rotate look
+  copy_and_truncate rotate rotate look write expire look rotate
   """
 
 test "sequences that once went wrong" {
