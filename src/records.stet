@@ -18,35 +18,51 @@ pub table Gap | message: Str {
 
 // Returns a name as the archive shows it, where it mustn't end a field or a record.
 pub fn escape(name: Str) -> Text {
+  claim not result.bytes.has('\t') and not result.bytes.has('\n')
+
   name.replace("\\", "\\\\").replace("\t", "\\t").replace("\n", "\\n")
 }
 
-// Returns the position of the newline that ends each complete line.
-fn line_ends(bytes: [u8]) -> List<Size> {
-  // Each line really has ended, none is taken twice or out of turn, and none is passed over.
-  claim every end in result { end < bytes.size and bytes[end] == '\n' }
-  claim every i in 1..result.size { result[i - 1] < result[i] }
-  claim every at in 0..bytes.size {
-    if bytes[at] == '\n' { result.has(at) }
-  }
+// A record as README.md gives it.
+pub spec fn record_of(tag: Str, log: Int, offset: Int, kind: Str, text: [u8]) -> [u8] {
+  tag.bytes
+    + "\t".bytes
+    + signed_decimal(log)
+    + ":".bytes
+    + signed_decimal(offset)
+    + "\t".bytes
+    + kind.bytes
+    + "\t".bytes
+    + text
+    + "\n".bytes
+}
 
-  var ends = List<Size>()
-  for at, byte in bytes {
-    if byte == '\n' { ends.push(at) }
-  }
+// A record for each complete line of `bytes`, in order, if they start at `offset` in their log.
+pub spec fn records_of(tag: Str, log: Int, offset: Int, bytes: [u8]) -> [u8] {
+  decreases bytes.size
 
-  ends
+  length = bytes.find_where(byte => byte == '\n') else return []
+  record_of(tag, log, offset, "line", bytes[..length])
+    + records_of(tag, log, offset + length + 1, bytes[length + 1..])
 }
 
 // Adds a record for each complete line of `bytes`, which start at `origin`. Returns how many of the
 // bytes those lines take up.
 pub fn add_lines(edit batch: List<u8>, origin: Origin, bytes: [u8]) -> Size {
+  // Each line gets one record, in order, with its own text, turbine, log and offset.
+  claim batch == old batch + records_of(origin.tag, origin.log, origin.offset, bytes)
+
   // The place never stops in the middle of a line, or short of a complete one.
   claim result <= bytes.size and (result == 0 or bytes[result - 1] == '\n')
   claim every at in result..bytes.size { bytes[at] != '\n' }
 
   var start: Size = 0
-  for end in line_ends(bytes) {
+  while bytes[start..].find('\n') is some(length) {
+    invariant start <= bytes.size and (start == 0 or bytes[start - 1] == '\n')
+    invariant batch + records_of(origin.tag, origin.log, origin.offset + start, bytes[start..])
+      == old batch + records_of(origin.tag, origin.log, origin.offset, bytes)
+
+    end = start + length
     add(edit batch, Origin { ..origin, offset: origin.offset + start }, :line, bytes[start..end])
     start = end + 1
   }
@@ -56,6 +72,7 @@ pub fn add_lines(edit batch: List<u8>, origin: Origin, bytes: [u8]) -> Size {
 
 pub fn add_fragment(edit batch: List<u8>, origin: Origin, text: [u8]) {
   proved require not text.has('\n')
+  claim batch == old batch + record_of(origin.tag, origin.log, origin.offset, "fragment", text)
 
   add(edit batch, origin, :fragment, text)
 }
@@ -66,6 +83,7 @@ pub fn add_gap(edit batch: List<u8>, origin: Origin, gap: Gap, file_name: Str) {
 
 fn add(edit batch: List<u8>, origin: Origin, kind: Kind, text: [u8]) {
   require not text.has('\n')
+  claim batch == old batch + record_of(origin.tag, origin.log, origin.offset, kind.name, text)
 
   batch.extend("{origin.tag}\t{origin.log}:{origin.offset}\t{kind.name}\t")
   batch.extend(text)

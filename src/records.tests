@@ -21,3 +21,22 @@ test escape {
   "a\tb\nc" => `a\tb\nc`
   `a\tb`    => `a\\tb`
 }
+
+test "two turbines never share a tag" {
+  marks = ["", "\\", "\t", "\n", "t", "n"]
+  var all = Set<Text>()
+  for a in marks {
+    for b in marks { all.extend(marks.map(c => "{a}{b}{c}")) }
+  }
+
+  expect Set.of(all.map(name => escape(name))).size == all.size
+}
+
+test "a line reads back from its record, and only as its own log's" (text: List<u8>, log: u8) {
+  line = text.filter(byte => byte != '\n')
+  var batch = List<u8>()
+  _ = add_lines(edit batch, origin(), concat([line, "\n"]))
+  record = batch[..batch.size - 1]
+  expect line_in(record, log_prefix("T1", 2)) is some(found) and found == line
+  expect (line_in(record, log_prefix("T1", log)) is none) == (log != 2)
+}
