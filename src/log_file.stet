@@ -210,9 +210,18 @@ pub fn LogFile.is_dated_after(self, plain: LogFile) -> Bool {
   @is_compressed() and not plain.is_compressed() and @stat.modified == plain.stat.modified
 }
 
+// Whether all that has been read, once unpacked, is from a log with these contents. A proof can't
+// know that a file stays as it is, so this is the condition of the claims about what's read.
+pub spec fn reads_agree_with(contents: [u8]) -> Bool {
+  every LogFile.read(_, at, _) returned bytes { appears_at(contents, bytes, at) }
+}
+
 // Returns the bytes from `at` toward `end`, a chunk at most.
 pub fn LogFile.read(edit self, at: Size, end: Size) -> List<u8> {
   require at < end <= @size
+  claim if succeeds and not (old self).is_compressed() {
+    last io.File.read_exact(_, from, _) returned some(bytes) and from == at and bytes == result
+  }
 
   if @is_compressed() {
     return @unpack((edit unpacker, handle) => unpacker.read(handle, at, end))
@@ -223,8 +232,18 @@ pub fn LogFile.read(edit self, at: Size, end: Size) -> List<u8> {
 
 // Reads whole chunks from `at` until one has a newline, or the file ends.
 pub fn LogFile.read_past_newline(edit self, at: Size) -> List<u8> {
+  claim every contents: List<u8> {
+    if succeeds and reads_agree_with(contents) and not result.is_empty() {
+      appears_at(contents, result, at)
+    }
+  }
+
   var bytes = List<u8>()
   while at + bytes.size < @size {
+    invariant every contents: List<u8> {
+      if reads_agree_with(contents) and not bytes.is_empty() { appears_at(contents, bytes, at) }
+    }
+
     chunk = @read(at + bytes.size, @size)
     bytes.extend(chunk)
     if chunk.has('\n') { return bytes }

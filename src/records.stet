@@ -46,6 +46,27 @@ pub spec fn records_of(tag: Str, log: Int, offset: Int, bytes: [u8]) -> [u8] {
     + records_of(tag, log, offset + length + 1, bytes[length + 1..])
 }
 
+// Reading a log in pieces gives the same records as reading it at once, if the first piece is whole
+// lines.
+pub proof fn records_join(tag: Str, log: Int, offset: Int, lines: [u8], rest: [u8]) {
+  require lines.size == 0 or lines[lines.size - 1] == '\n'
+  claim records_of(tag, log, offset, lines + rest)
+    == records_of(tag, log, offset, lines) + records_of(tag, log, offset + lines.size, rest)
+  decreases lines.size
+
+  length = lines.find_where(byte => byte == '\n') else return
+  records_join(tag, log, offset + length + 1, lines[length + 1..], rest)
+}
+
+// Half a line has no record.
+pub proof fn records_stop(tag: Str, log: Int, offset: Int, bytes: [u8], taken: Int) {
+  require 0 <= taken <= bytes.size and (taken == 0 or bytes[taken - 1] == '\n')
+  require every at in taken..bytes.size { bytes[at] != '\n' }
+  claim records_of(tag, log, offset, bytes) == records_of(tag, log, offset, bytes[..taken])
+
+  records_join(tag, log, offset, bytes[..taken], bytes[taken..])
+}
+
 // Adds a record for each complete line of `bytes`, which start at `origin`. Returns how many of the
 // bytes those lines take up.
 pub fn add_lines(edit batch: List<u8>, origin: Origin, bytes: [u8]) -> Size {

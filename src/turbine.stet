@@ -1,7 +1,7 @@
 // Turns what's new in one turbine's folder into records, in the turbine's order.
 import ./archive { Archive }
 import ./folder { Folder }
-import ./log_file { LogFile }
+import ./log_file { LogFile, reads_agree_with }
 import ./matching { Matching, Tuning }
 import ./place { Generation, History }
 import ./records { Gap, Origin }
@@ -126,6 +126,7 @@ fn Pass.read_log(
 ) -> Status {
   if log.whole?.size == file.size and (has_moved_on or not file.is_live) { return :caught_up }
   log.reopen()
+  skip_hole(edit log, edit file)
   if not @read_lines(edit log, edit file) { return :behind }
   if not (has_moved_on or log.is_copy) { return :caught_up }
 
@@ -153,13 +154,55 @@ fn is_superseded(matching: Matching, files: [LogFile], index: Size) -> Bool {
   false
 }
 
+// Whether a batch has grown by just the records of a log's lines, from `start` up to its place.
+spec fn has_archived(
+  batch: [u8],
+  before: [u8],
+  tag: Str,
+  log: Generation,
+  start: Int,
+  contents: [u8],
+) -> Bool {
+  end = log.archived.size
+  0 <= start <= end <= contents.size
+    and (start == end or contents[end - 1] == '\n')
+    and batch == before + records.records_of(tag, log.number, start, contents[start..end])
+}
+
 // Returns false if the pass filled up first.
 fn Pass.read_lines(edit self, edit log: Generation, edit file: LogFile) -> Bool {
-  skip_hole(edit log, edit file)
+  // The place moves past whole lines, and each of those gets its own record, once and in order.
+  claim every contents: List<u8> {
+    if succeeds and reads_agree_with(contents) and old log.archived.size <= contents.size {
+      has_archived(@batch, old @batch, @tag, log, old log.archived.size, contents)
+    }
+  }
+
   while file.may_have_line(log.archived.size) {
+    invariant every contents: List<u8> {
+      if reads_agree_with(contents) and old log.archived.size <= contents.size {
+        has_archived(@batch, old @batch, @tag, log, old log.archived.size, contents)
+      }
+    }
+
     if @batch.size >= pass_size { return false }
     bytes = file.read_past_newline(log.archived.size)
     taken = records.add_lines(edit @batch, origin(@tag, log), bytes)
+    spec (start, at) = (old log.archived.size, log.archived.size)
+    proof records.records_stop(@tag, log.number, at, bytes, taken)
+    prove every contents: List<u8> {
+      if reads_agree_with(contents) and start <= contents.size {
+        contents[start..at + taken] == contents[start..at] + bytes[..taken]
+          and records.records_of(@tag, log.number, start, contents[start..at + taken])
+            == records.records_of(@tag, log.number, start, contents[start..at])
+              + records.records_of(@tag, log.number, at, bytes)
+      }
+    } by {
+      if reads_agree_with(contents) and start <= contents.size {
+        records.records_join(@tag, log.number, start, contents[start..at], bytes[..taken])
+      }
+    }
+
     log.archived.add(bytes[..taken])
     file.remember(log.archived)
   }
