@@ -219,6 +219,7 @@ pub spec fn reads_agree_with(contents: [u8]) -> Bool {
 // Returns the bytes from `at` toward `end`, a chunk at most.
 pub fn LogFile.read(edit self, at: Size, end: Size) -> List<u8> {
   require at < end <= @size
+  claim if succeeds { result.size <= end - at }
   claim if succeeds and not (old self).is_compressed() {
     last io.File.read_exact(_, from, _) returned some(bytes) and from == at and bytes == result
   }
@@ -232,6 +233,7 @@ pub fn LogFile.read(edit self, at: Size, end: Size) -> List<u8> {
 
 // Reads whole chunks from `at` until one has a newline, or the file ends.
 pub fn LogFile.read_past_newline(edit self, at: Size) -> List<u8> {
+  claim if succeeds and not result.has('\n') { result.size == max(@size - at, 0) }
   claim every contents: List<u8> {
     if succeeds and reads_agree_with(contents) and not result.is_empty() {
       appears_at(contents, result, at)

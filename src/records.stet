@@ -98,7 +98,15 @@ pub fn add_fragment(edit batch: List<u8>, origin: Origin, text: [u8]) {
   add(edit batch, origin, :fragment, text)
 }
 
+// A gap's record, whose text starts with its reason.
+pub spec fn gap_of(tag: Str, log: Int, offset: Int, gap: Gap, file_name: [u8]) -> [u8] {
+  text = gap.name.bytes + ": ".bytes + gap.message.bytes + " (".bytes + file_name + ")".bytes
+  record_of(tag, log, offset, "gap", text)
+}
+
 pub fn add_gap(edit batch: List<u8>, origin: Origin, gap: Gap, file_name: Str) {
+  claim batch == old batch + gap_of(origin.tag, origin.log, origin.offset, gap, escape(file_name))
+
   add(edit batch, origin, :gap, "{gap.name}: {gap.message} ({escape(file_name)})")
 }
 

@@ -223,7 +223,21 @@ fn skip_hole(edit log: Generation, edit file: LogFile) {
 
 // The place stays before a fragment, so if a writer does end that line, it still lands whole.
 fn Pass.finish(edit self, edit log: Generation, edit file: LogFile) {
-  claim if succeeds and log.is_copy { records.add_gap called }
+  claim log.archived == old log.archived
+
+  // No complete line is left behind. Any rest is a fragment, and just a copy gets a `copied` gap.
+  claim every contents: List<u8> {
+    (at, end) = (log.archived.size, file.size)
+    if succeeds and reads_agree_with(contents) and at <= end <= contents.size {
+      fragment = records.record_of(@tag, log.number, at, "fragment", contents[at..end])
+      gap = records.gap_of(@tag, log.number, at, :copied, records.escape(log.name))
+      not contents[at..end].has('\n')
+        and @batch
+          == old @batch
+            + (if at < end and log.reopened_at != end { fragment } else { [] })
+            + (if log.is_copy { gap } else { [] })
+    }
+  }
 
   file.confirm_size()  // The writer may have added more before it left.
   rest = file.read_past_newline(log.archived.size)
@@ -238,7 +252,16 @@ fn Pass.finish(edit self, edit log: Generation, edit file: LogFile) {
 
 // Ends a log whose file has gone.
 fn Pass.give_up(edit self, edit log: Generation) {
-  claim if old log.whole is none { records.add_gap called }
+  // Just an unfinished log gets a `lost` gap, at the place that it had reached.
+  claim if old log.whole is none {
+    @batch
+      == old @batch
+        + records.gap_of(@tag, log.number, log.archived.size, :lost, records.escape(log.name))
+  } else {
+    @batch == old @batch
+  }
+
+  claim log.whole is not none and log.number == old log.number and log.archived == old log.archived
 
   if log.whole is not none { return }
   @admit(log, :lost)
@@ -246,6 +269,10 @@ fn Pass.give_up(edit self, edit log: Generation) {
 }
 
 fn Pass.admit(edit self, log: Generation, gap: Gap) {
+  claim @batch
+    == old @batch
+      + records.gap_of(@tag, log.number, log.archived.size, gap, records.escape(log.name))
+
   records.add_gap(edit @batch, origin(@tag, log), gap, log.name)
 }
 
