@@ -62,6 +62,8 @@ fn recover(edit file: io.Appender, saved: Checkpoint) {
 
 // Moves a turbine's place past these records. Neither is saved until the next commit.
 pub fn Archive.add(edit self, turbine: Str, records: [u8], take history: History) {
+  claim @batch == old @batch + records and @place.get(turbine) == history
+
   if records.is_empty() and @place.get(turbine) == history { return }
   @batch.extend(records)
   @place[turbine] = history
@@ -75,7 +77,7 @@ pub fn Archive.end(self) -> Size { @file.size + @batch.size }
 pub fn Archive.commit(edit self) {
   claim before io.Appender.add(_, added) {
     any save(_, saved) returned _ {
-      saved.batch == added and saved.archive_size == old @file.size
+      saved.batch == added and saved.archive_size == old @file.size and saved.place == old @place
     }
   }
 

@@ -111,6 +111,16 @@ fn Farm.run_round(edit self) {
 
 // One turbine's trouble doesn't stop the others.
 fn Farm.visit(edit self, name: Str) -> Status {
+  // A turbine's place only moves together with the records that took it there.
+  claim before Archive.add(_, turbine, records, history) {
+    turbine == name
+      and last Turbine.advance returned progress
+      and progress.batch == records
+      and progress.history == history
+  }
+
+  claim after Turbine.advance(_, _) returned _ { Archive.add called }
+
   progress = @turbines[name].advance(@archive) catch e {
     if e.reason is :changed | :canceled { return :waiting }
     if @troubles.get(name) != e { Log.line("follower: can't read turbine {name}: {e}") }

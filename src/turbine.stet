@@ -28,6 +28,11 @@ pub fn Turbine.advance(edit self, archive: Archive) -> Progress {
   // Nothing that was read during a rotation is passed on.
   claim if succeeds and not result.batch.is_empty() { Folder.confirm returned _ }
 
+  // Each record has this turbine's tag.
+  claim before records.add_lines(_, origin, _) { origin.tag == records.escape(old @name) }
+  claim before records.add_fragment(_, origin, _) { origin.tag == records.escape(old @name) }
+  claim before records.add_gap(_, origin, _, _) { origin.tag == records.escape(old @name) }
+
   @folder.look()
   tag = records.escape(@name)
   history = archive.place.get(@name) else History {}
@@ -94,27 +99,70 @@ fn Pass.admit_unreadable(edit self, edit history: History, files: [LogFile]) {
 }
 
 fn Pass.read_logs(edit self, edit matching: Matching, edit files: [LogFile]) -> Status {
+  // A turbine isn't caught up while any of its logs is owed a gap.
+  claim if succeeds and result is :caught_up {
+    every log in matching.history.logs { is_owed_nothing(log, matching.holders.has(log.number)) }
+  }
+
   var held = List<Text?>()  // The series whose newer logs have to wait.
   for index in 0..matching.history.logs.size {
+    invariant if held.is_empty() {
+      every log in matching.history.logs[..index] {
+        is_owed_nothing(log, matching.holders.has(log.number))
+      }
+    }
+
     if held.has(matching.history.logs[index].series) { continue }
     has_moved_on = is_superseded(matching, files, index)
     holder = copy matching.holders.get(matching.history.logs[index].number)
     edit log = matching.history.logs[index]
-    if log.pending_gap.take() is some(gap) { @admit(log, gap) }
-    if holder is some(at) {
-      match @read_log(edit log, edit files[at], has_moved_on) {
-        :behind => return :behind
-        :waiting => held.push(log.series)
-        :caught_up => {}
-      }
-    } else {
-      @give_up(edit log)
+    match @take_turn(edit log, edit files, holder, has_moved_on) {
+      :behind => return :behind
+      :waiting => held.push(log.series)
+      :caught_up => {}
     }
-
-    if replace(edit log.precedes_missed_log, false) { @admit(log, :missed) }
   }
 
   if matching.is_unsettled or not held.is_empty() { :waiting } else { :caught_up }
+}
+
+spec fn is_owed_nothing(log: Generation, has_file: Bool) -> Bool {
+  log.pending_gap is none and not log.precedes_missed_log and (has_file or log.whole is not none)
+}
+
+spec fn has_admitted(number: Int, gap: Gap) -> Bool {
+  any Pass.admit(_, log, reason) returned _ { log.number == number and reason == gap }
+}
+
+// `holder` is the position of the log's file, if it has one.
+fn Pass.take_turn(
+  edit self,
+  edit log: Generation,
+  edit files: [LogFile],
+  holder: Size?,
+  has_moved_on: Bool,
+) -> Status {
+  claim log.number == old log.number
+  claim if succeeds and result is not :behind { is_owed_nothing(log, holder is not none) }
+
+  // What's owed is only struck off by writing that gap for this log.
+  claim if old log.pending_gap is some(gap) { has_admitted(log.number, gap) }
+  claim if old log.precedes_missed_log {
+    log.precedes_missed_log or has_admitted(log.number, :missed)
+  }
+
+  claim if holder is none and old log.whole is none { has_admitted(log.number, :lost) }
+
+  if log.pending_gap.take() is some(gap) { @admit(log, gap) }
+  var status: Status = :caught_up
+  if holder is some(at) {
+    status = @read_log(edit log, edit files[at], has_moved_on)
+  } else {
+    @give_up(edit log)
+  }
+
+  if status is not :behind and replace(edit log.precedes_missed_log, false) { @admit(log, :missed) }
+  status
 }
 
 // Returns `waiting` if the newer logs in its series have to wait for this one.
