@@ -13,21 +13,20 @@ pub type Folder {
   pub files: List<LogFile> = [],
   pub removals: Removals,
   listing: List<io.WalkEntry> = [],
-  looks: Int = 0,
 }
 
 pub fn Folder.new(path: Path) -> Folder { Folder { path, removals: Removals.new() } }
 
 pub fn Folder.look(edit self) {
   @listing = list_logs(@path)
-  @looks += 1
+  last_listing = @files.filter_map(file => if file.is_deleted { none } else { file.id })
   all_names = @listing.map(entry => entry.name)
 
   // A closed file seems to have gone, and another to have come, once it has been written to.
   var closed = List<Departure>()
   for edit file in @files {
     if file.is_deleted or @listing.any(entry => file.is_same(entry)) { continue }
-    file.mark_deleted(@looks)
+    file.mark_deleted(last_listing)
     @removals.see(file)
     if not file.is_open() { closed.push(Departure.of(file)) }
   }
@@ -90,8 +89,15 @@ fn Folder.sort(edit self) {
   }
 }
 
+// Deleted files keep the order that they had while their names could be compared.
+fn is_older(a: LogFile, b: LogFile) -> Bool {
+  if a.was_listed_before(b) is some(is_before) { return is_before }
+  if b.was_listed_before(a) is some(is_before) { return not is_before }
+  names.is_older(a.age(), b.age())
+}
+
 fn sort_by_age(edit files: List<LogFile>) {
-  files.sort_with((a, b) => names.is_older(a.age(), b.age()))
+  files.sort_with((a, b) => is_older(a, b))
 
   // A live file may have been deleted several rotations ago, and only its time says how many.
   for from in 0..files.size {

@@ -18,8 +18,8 @@ pub type LogFile {
   // Whether its name is, or last was, one that a controller writes to.
   pub readonly is_live: Bool,
   pub readonly is_deleted: Bool = false,
-  // The number of the look that found it deleted.
-  deleted_in: Int = 0,
+  // If it's deleted, the files that it was last listed with, oldest first.
+  last_listing: List<FileId> = [],
   // Whether it has turned up since the last view that was confirmed.
   pub readonly is_new: Bool = true,
   pub readonly id: FileId,
@@ -93,8 +93,15 @@ pub fn LogFile.found_at(edit self, listed: io.WalkEntry, is_live: Bool) {
   (@name, @path, @is_live, @is_deleted) = (listed.name, listed.path, is_live, false)
 }
 
-pub fn LogFile.mark_deleted(edit self, look: Int) {
-  (@is_deleted, @deleted_in, @changed_at) = (true, look, Clock.monotonic())
+pub fn LogFile.mark_deleted(edit self, last_listing: [FileId]) {
+  (@is_deleted, @changed_at) = (true, Clock.monotonic())
+  if @is_open() { @last_listing = copy last_listing }
+}
+
+// Returns none unless both are deleted rotations, and were listed together when this one last was.
+pub fn LogFile.was_listed_before(self, other: LogFile) -> Bool? {
+  if not (@is_deleted and other.is_deleted) or @is_live or other.is_live { return none }
+  (try @last_listing.find(@id)) < (try @last_listing.find(other.id))
 }
 
 pub fn LogFile.is_current(self) -> Bool { @is_live and not @is_deleted }
@@ -186,7 +193,6 @@ pub fn LogFile.age(self) -> names.Age {
     name: @name,
     is_live: @is_live,
     is_deleted: @is_deleted,
-    deleted_in: @deleted_in,
     is_compressed: @is_compressed(),
     modified: @stat.modified,
     born: @id.born,

@@ -62,8 +62,6 @@ pub data Age {
   name: Str,
   is_live: Bool = false,
   is_deleted: Bool = false,
-  // The number of the look that found it deleted.
-  deleted_in: Int = 0,
   is_compressed: Bool,
   modified: FileTime,
   born: Int?,
@@ -83,11 +81,9 @@ pub fn is_older(a: Age, b: Age) -> Bool {
   by_stage = vote(stage(a.is_live, a.is_deleted), stage(b.is_live, b.is_deleted))
   if by_stage != 0 { return by_stage > 0 }
 
-  // A deleted file may have been renamed first, so only its time counts. But rotated files that
-  // went together have names from the same look.
+  // A deleted file may have been renamed first, so only its time counts.
   by_time = vote(a.modified, b.modified)
-  is_name_stale = a.is_deleted and (a.is_live or a.deleted_in != b.deleted_in)
-  if is_name_stale and by_time != 0 { return by_time > 0 }
+  if (a.is_deleted or b.is_deleted) and by_time != 0 { return by_time > 0 }
   4 * by_time + 3 * vote_by_name(a.name, b.name) + 2 * vote_by_birth(a, b) > 0
 }
 
