@@ -11,7 +11,7 @@ import ./place { FileId, Tail }
 const report_delay = 2s
 
 // What the kernel says has happened to a name.
-pub type Report = arrived(Text) | moved_away(Text) | removed(Text)
+pub type Report = created(Text) | moved_here(Text) | moved_away(Text) | removed(Text)
 
 pub type Removals {
   // Each series has a tally, so that a file that goes unreported can't cover for another's log.
@@ -19,6 +19,10 @@ pub type Removals {
   are_reports_lost: Bool = false,
   // The gzipped files that are there, going by the reports so far.
   gzipped: Set<Text> = Set(),
+  // The files that have come since the watch began, going by the reports so far.
+  newcomers: Set<Text> = Set(),
+  // Whether the file that was last moved away had been there from the start.
+  is_moving_old_file: Bool = false,
   // The plain files that were seen to go since the last look that was settled.
   departed: List<Departure> = [],
   // When the first look was settled.
@@ -39,6 +43,8 @@ type Tally {
   seen: Size = 0,
   // How many of those reported left a gzipped file of the same name behind.
   compressions: Size = 0,
+  // How many of the others were of newcomers.
+  newcomers: Size = 0,
   // The new compressed files whose plain ones were never seen.
   survivors: Set<FileId> = Set(),
   // When something was last seen whose report may still be on its way.
@@ -59,21 +65,38 @@ pub fn Removals.new() -> Removals { Removals {} }
 
 pub fn Removals.report(edit self, report: Report) {
   match report {
-    :arrived(name) => if name.ends_with(".gz") { @gzipped.add(name) }
-    :moved_away(name) => _ = @gzipped.swap_remove(name)
+    :created(name) => @arrive(name, true)
+    :moved_here(name) => @arrive(name, not replace(edit @is_moving_old_file, false))
+    :moved_away(name) => @is_moving_old_file = not @leave(name)
     :removed(name) => {
-      _ = @gzipped.swap_remove(name)
+      was_newcomer = @leave(name)
       if not names.is_log(name) { return }
       edit tally = @tallies.get_or_insert(names.series(name), Tally {})
       tally.reported.push(name)
-      if @gzipped.any(other => names.is_gzip_of(other, name)) { tally.compressions += 1 }
+      if @gzipped.any(other => names.is_gzip_of(other, name)) {
+        tally.compressions += 1
+      } else if was_newcomer {
+        tally.newcomers += 1
+      }
     }
   }
+}
+
+fn Removals.arrive(edit self, name: Str, is_newcomer: Bool) {
+  if name.ends_with(".gz") { @gzipped.add(name) }
+  if is_newcomer { @newcomers.add(name) } else { _ = @newcomers.swap_remove(name) }
+}
+
+// Returns whether the file was a newcomer.
+fn Removals.leave(edit self, name: Str) -> Bool {
+  _ = @gzipped.swap_remove(name)
+  @newcomers.swap_remove(name)
 }
 
 pub fn Removals.lose_reports(edit self) {
   @are_reports_lost = true
   @gzipped.clear()
+  @newcomers.clear()
 }
 
 pub fn Removals.see(edit self, gone: LogFile) {
@@ -139,13 +162,13 @@ fn is_written(series: Str, files: [LogFile]) -> Bool {
   files.any(file => file.is_live and file.series == series)
 }
 
-// A head start is from rotated files, so it can't excuse the removal of a name that's being
-// written.
+// A head start is for the end of a rotation. So it can't excuse the deletion of a file that has a
+// live name, or that came after the watch began.
 fn Removals.unexcused(self, series: Str, files: [LogFile]) -> Int {
   tally = @tallies[series]
   of_live = tally.reported.count(name => files.any(file => file.is_live and file.name == name))
   head_start = @head_start.get(series) else 0
-  max(tally.surplus() - head_start, min(tally.surplus(), of_live))
+  max(tally.surplus() - head_start, min(tally.surplus(), of_live + tally.newcomers))
 }
 
 // Returns each series in which a log may have been missed. Ask this after a look.

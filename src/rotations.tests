@@ -97,7 +97,7 @@ fn Controller.write(edit self) {
 }
 
 fn Controller.add(edit self, name: Str, contents: [u8]) {
-  if not io.exists(path(name)) { @reports.push(:arrived(name)) }
+  if not io.exists(path(name)) { @reports.push(:created(name)) }
   append(name, contents)
 }
 
@@ -199,7 +199,7 @@ fn Controller.proceed(edit self) {
   match @job.remove(0) {
     :move(from, to) => {
       rename(from, to)
-      @reports.extend([Report.moved_away(from), :arrived(to)])
+      @reports.extend([Report.moved_away(from), :moved_here(to)])
     }
     :copy_log => @add(@name(0, ""), io.read(path(@live)))
     :begin_log => @begin_log()
@@ -628,19 +628,10 @@ test "a late report from before the first look isn't taken for that of the next 
     with FileInfo = Births {} {
   var writer = Controller { style: :rename, has_bare_banners: false }
   var follower = Follower { ..Follower.new(false), are_reports_late: true }
-  steps: List<Step> = [
-    :rotate,
-    :rotate,
-    :look,
-    :commit,
-    :kill,
-    :start,
-    :compress,
-    :look,
-    :expire,
-    :look,
-  ]
-  expect follower.play(edit writer, steps + [Step.look]) == "B 1 B 2 B 3"
+  before: List<Step> = [:rotate, :rotate, :look, :compress, :look, :commit, :kill]
+  summary =
+    follower.play(edit writer, before + [Step.start, :compress, :look, :expire, :look, :look])
+  expect summary == "B 1 B 2 B 3"
 }
 
 test "a rotation that's caught between two renames isn't taken for a hole in the numbers"
@@ -825,6 +816,7 @@ const past_failures = """
   rename write rotate finish_job compress_and_keep finish_job rotate finish_job rotate look
   rename rotate finish_job expire rotate finish_job compress_and_keep finish_job rotate look
   copy_and_truncate rotate rotate look write expire look rotate
+  copy_and_truncate rotate rotate change_style kill expire change_style rotate expire rotate expire
   """
 
 test "sequences that once went wrong" {

@@ -27,7 +27,8 @@ Pending is Inbox {
     edit reports = @reports.changed.get_or_insert(turbine, [])
     file = below else return
     match change.kind {
-      :created | :moved_here => reports.push(:arrived(file))
+      :created => reports.push(:created(file))
+      :moved_here => reports.push(:moved_here(file))
       :moved_away => reports.push(:moved_away(file))
       :removed => reports.push(:removed(file))
       else => {}
