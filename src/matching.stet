@@ -386,15 +386,18 @@ fn Matching.may_have_more(self, log: Generation, edit files: [LogFile], at: Size
   if @is_past_banner(log.archived.size) { return true }
 
   // Old logs are deleted first, so this one went before any later one did.
-  if @any_later(log, holder => @is_cleared_away(edit files, holder)) { return false }
+  if @any_later(log, holder => @went_before(edit files, holder, at)) { return false }
 
   // A copy that was read to its end was all of its log.
   not log.is_copy or log.whole is none or log.file == files[at].id
 }
 
-// Whether the file at `at` was deleted, and not by its compression.
-fn Matching.is_cleared_away(self, edit files: [LogFile], at: Size) -> Bool {
-  files[at].is_deleted and @find_compressed(edit files, at, files.size) is none
+// Whether the file at `holder` has gone, and doesn't live on in a .gz that's newer than the one at
+// `at`.
+fn Matching.went_before(self, edit files: [LogFile], holder: Size, at: Size) -> Bool {
+  if not files[holder].is_deleted { return false }
+  packed = @find_compressed(edit files, holder, files.size) else return true
+  packed <= at
 }
 
 // Whether the file at `at`, which isn't a prefix of the log's `holder`, has the better claim to it.

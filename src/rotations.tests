@@ -524,6 +524,7 @@ const past_stints = """
   9:kill 9:save 4:start 11:start 9:start
   2:restart 11:restart 4:save 1:restart 10:restart 10:start 4:save
   12:kill 2:save 8:kill 11:kill 5:start 1:save 6:start 5:save 5:start 9:start
+  10:look 12:look 12:look 12:restart 1:save 1:look 12:look 12:look 12:save
   """
 
 test "routines that once went wrong" {
