@@ -137,9 +137,8 @@ fn Controller.note_linger(edit self) {
   if not @job.is_empty() { @has_stalled = true }
   if @is_about_to_truncate { @fates[@banners - 1].is_backed_up = true }
   for rotated in @rotated {
-    if rotated.suffixes.size > 1 and not @habits.keeps_times {
-      @fates[rotated.log].is_backed_up = true
-    }
+    is_vouched_for = rotated.suffixes.size == 1 or @habits.keeps_times
+    if not (is_vouched_for and @job.is_empty()) { @fates[rotated.log].is_backed_up = true }
   }
 }
 
