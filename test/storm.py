@@ -1,6 +1,5 @@
 #!/usr/bin/env python3
 """Kills the built follower again and again, while real controllers write and rotate their logs."""
-import gzip
 import os
 import random
 import shutil
@@ -27,9 +26,7 @@ def rotate(style, live, done):
         return os.truncate(live, 0)
     os.rename(live, f"{live}.1")
     if style == "gzip":
-        with open(f"{live}.1", "rb") as plain, gzip.open(f"{live}.1.gz", "wb") as packed:
-            shutil.copyfileobj(plain, packed)
-        os.remove(f"{live}.1")
+        subprocess.run(["gzip", f"{live}.1"], check=True)
 
 
 def control(style):
@@ -60,6 +57,8 @@ def check(style, logs, records):
     if style in ("rename", "dated"):
         assert len(records) == len(landed), f"{style}: a needless gap"
     if style != "delete":
+        reasons = {text.split(":")[0] for kind, text in records if kind == "gap"}
+        assert reasons <= {"copied", "lookalike"}, f"{style}: a false alarm in {reasons}"
         assert landed == written, f"{style}: {len(landed)} lines landed, of {len(written)}"
         return
 
