@@ -19,7 +19,7 @@ pub fn Folder.new(path: Path) -> Folder { Folder { path, removals: Removals.new(
 
 pub fn Folder.look(edit self) {
   @listing = list_logs(@path)
-  last_listing = @files.filter_map(file => if file.is_deleted { none } else { file.id })
+  last_listing = Frozen.of(@files.filter_map(file => if file.is_deleted { none } else { file.id }))
   all_names = @listing.map(entry => entry.name)
 
   // A closed file seems to have gone, and another to have come, once it has been written to.

@@ -19,7 +19,7 @@ pub type LogFile {
   pub readonly is_live: Bool,
   pub readonly is_deleted: Bool = false,
   // If it's deleted, the files that it was last listed with, oldest first.
-  last_listing: List<FileId> = [],
+  last_listing: Frozen<List<FileId>>? = none,
   // Whether it has turned up since the last view that was confirmed.
   pub readonly is_new: Bool = true,
   pub readonly id: FileId,
@@ -81,8 +81,7 @@ pub fn LogFile.is_same(self, listed: io.WalkEntry) -> Bool {
 
 // Whether this is a file that was closed with this tail, and not another that has its inode.
 pub fn LogFile.continues(self, id: FileId, tail: Tail) -> Bool {
-  if @id != id { return false }
-  @id.born is not none or (@handle?.size() is some(size) and size > tail.end and @still_has(tail))
+  @id == id and (id.born is not none or @still_has(tail))
 }
 
 pub fn LogFile.found_at(edit self, listed: io.WalkEntry, is_live: Bool) {
@@ -93,15 +92,15 @@ pub fn LogFile.found_at(edit self, listed: io.WalkEntry, is_live: Bool) {
   (@name, @path, @is_live, @is_deleted) = (listed.name, listed.path, is_live, false)
 }
 
-pub fn LogFile.mark_deleted(edit self, last_listing: [FileId]) {
-  (@is_deleted, @changed_at) = (true, Clock.monotonic())
-  if @is_open() { @last_listing = copy last_listing }
+pub fn LogFile.mark_deleted(edit self, last_listing: Frozen<List<FileId>>) {
+  (@is_deleted, @last_listing, @changed_at) = (true, last_listing, Clock.monotonic())
 }
 
 // Returns none unless both are deleted rotations, and were listed together when this one last was.
 pub fn LogFile.was_listed_before(self, other: LogFile) -> Bool? {
   if not (@is_deleted and other.is_deleted) or @is_live or other.is_live { return none }
-  (try @last_listing.find(@id)) < (try @last_listing.find(other.id))
+  listing = try @last_listing
+  (try listing.find(@id)) < (try listing.find(other.id))
 }
 
 pub fn LogFile.is_current(self) -> Bool { @is_live and not @is_deleted }
