@@ -47,6 +47,22 @@ test "each line lands once and in order, whatever kills the follower or fails it
   })
 }
 
+test "each gap lands once and in its place, whatever kills the follower or fails its disk" {
+  on_farm(() => {
+    append("wt.log", "B\na\n")
+    expect gather().exit_code == 0
+    truncate("wt.log")
+    append("wt.log", "B\nb\n")
+    rename("wt.log", "wt.log.1")
+    compress("wt.log.1")
+    append("wt.log", "B\nc\n")
+    _ = simulate(() => gather())
+    expect gather().exit_code == 0
+    power_loss()
+    expect archived() == "B a <lost> B b <copied> B c"
+  })
+}
+
 test "followers that start together don't repeat a line" {
   on_farm(() => {
     append("wt.log", "B\na\n")
@@ -65,6 +81,29 @@ test "a turbine that can't be read is reported, and doesn't stop the others" {
     expect result.exit_code == 1 and result.stderr.contains("can't read turbine T0")
     expect archived() == "a"
   })
+}
+
+test "a turbine's name can't end a field or a record" {
+  on_farm(() => {
+    write_file("farm/T\t1\n/wt.log", "a\n")
+    expect gather() == CommandResult {}
+    expect read_file("out/archive.tsv") == `T\t1\n` + "\t1:0\tline\ta\n"
+  })
+}
+
+test "the farm is left as it was" {
+  on_farm(() => {
+    append("wt.log.1", "B\na\nhal")
+    compress_and_keep("wt.log.1")
+    append("wt.log", "B\nb\n")
+    before = snapshot_farm()
+    expect gather() == CommandResult {}
+    expect archived() == "B a hal… <copied> B b" and snapshot_farm() == before
+  })
+}
+
+fn snapshot_farm() -> List<(Text, io.Stat)> {
+  io.walk("farm", _ => true).map(entry => (entry.name, entry.stat))
 }
 
 test "a missing farm, or an archive inside it, is refused" {

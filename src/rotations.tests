@@ -817,7 +817,7 @@ const past_failures = """
   rename rotate finish_job expire rotate finish_job compress_and_keep finish_job rotate look
   copy_and_truncate rotate rotate look write expire look rotate
   copy_and_truncate rotate rotate change_style kill expire change_style rotate expire rotate expire
-  rename rotate finish_job compress compress compress look linger look finish_job change_style change_style rotate finish_job rotate
+  rename rotate finish_job compress compress compress look linger look finish_job change_style change_style write rotate finish_job rotate
   """
 
 test "sequences that once went wrong" {

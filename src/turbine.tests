@@ -52,6 +52,16 @@ test "a line waits for its newline, however long that takes" with FileInfo = Bir
   expect follower.pass() == "half"
 }
 
+test "a line that's longer than a read lands whole, however it arrives" with FileInfo = Births {} {
+  piece = "x".repeat(300_000)
+  var follower = following("B\n{piece}")
+  append("wt.log", piece)
+  expect follower.pass() == ""
+  if each(false, true) { follower.restart() }
+  append("wt.log", "{piece}\na\n")
+  expect follower.pass() == "{piece.repeat(3)} a"
+}
+
 test "a restart finds the logs that were renamed meanwhile, even one that's only a banner"
     with FileInfo = Births {} {
   var follower = following("B\n")
@@ -305,6 +315,18 @@ test "a file that can't be unpacked is admitted as a gap, once" with FileInfo = 
   expect follower.settle() == ""
 }
 
+test "no other compressed format is passed off as lines" with FileInfo = Births {} {
+  var follower = following("B\n")
+  magic: List<u8> = each(
+    [0xfd, '7', 'z', 'X', 'Z', 0],
+    ['P', 'K', 3, 4],
+    [0x28, 0xb5, 0x2f, 0xfd],
+    [0x04, 0x22, 0x4d, 0x18],
+  )
+  append("wt.log.1.z", concat([magic, "\npacked\n"]))
+  expect follower.settle() == "<unreadable>"
+}
+
 test "a hole in the rotated files' numbers is admitted as a gap" with FileInfo = Births {} {
   var follower = following("B\na\n")
   follower.restart()
@@ -376,6 +398,16 @@ test "a stray log that goes unreported doesn't cover for a missed one" with File
   }
 
   expect follower.settle() == "<missed> B c"
+}
+
+test "when the kernel's reports overflow, any removal may stand for several"
+    with FileInfo = Births {} {
+  var follower = following("B\na\n")
+  is_deleted = each(false, true)
+  if is_deleted { delete("wt.log") } else { rename("wt.log", "wt.log.1") }
+  append("wt.log", "B\nb\n")
+  follower.turbine.folder.removals.lose_reports()
+  expect follower.settle() == if is_deleted { "<missed> B b" } else { "B b" }
 }
 
 test "a late line in a finished log doesn't cover for a missed one"
