@@ -118,10 +118,7 @@ pub fn Removals.see_compressed(edit self, edit files: [LogFile]) {
   var unmatched = copy @departed
   for at in 0..files.size {
     if not (files[at].is_new and files[at].is_compressed()) or files[at].is_unreadable { continue }
-    if files.any(plain => not plain.is_deleted and names.is_gzip_of(files[at].name, plain.name)) {
-      continue
-    }
-
+    if has_plain_beside(edit files, at) { continue }
     if find_source(unmatched, edit files, at) is some(index) {
       _ = unmatched.remove(index)
       continue
@@ -142,6 +139,20 @@ pub fn Removals.see_compressed(edit self, edit files: [LogFile]) {
 pub fn Removals.see_cleared(edit self, cleared: [Text]) {
   if @started_at is not none { return }
   for series in cleared { @head_start.increment(series) }
+}
+
+// Whether the plain form of the file at `at` is still there. A rotation may have renamed just one.
+fn has_plain_beside(edit files: [LogFile], at: Size) -> Bool {
+  for other in 0..files.size {
+    plain = files[other]
+    if plain.is_deleted or plain.is_compressed() { continue }
+    if files[at].is_named_after(plain) { return true }
+    if plain.is_live or plain.series != files[at].series { continue }
+    tail = plain.tail
+    if files[at].ends_with(tail) { return true }
+  }
+
+  false
 }
 
 // Finds the plain file that was compressed into the one at `at`. It may have been renamed first.
