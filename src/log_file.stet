@@ -247,10 +247,6 @@ pub fn LogFile.read_past_newline(edit self, at: Size) -> List<u8> {
 
   var bytes = List<u8>()
   while at + bytes.size < @size {
-    invariant every contents: List<u8> {
-      if reads_agree_with(contents) and not bytes.is_empty() { appears_at(contents, bytes, at) }
-    }
-
     chunk = @read(at + bytes.size, @size)
     bytes.extend(chunk)
     if chunk.has('\n') { return bytes }

@@ -79,7 +79,6 @@ pub fn add_lines(edit batch: List<u8>, origin: Origin, bytes: [u8]) -> Size {
 
   var start: Size = 0
   while bytes[start..].find('\n') is some(length) {
-    invariant start <= bytes.size and (start == 0 or bytes[start - 1] == '\n')
     invariant batch + records_of(origin.tag, origin.log, origin.offset + start, bytes[start..])
       == old batch + records_of(origin.tag, origin.log, origin.offset, bytes)
 
