@@ -475,7 +475,7 @@ fn Matching.begin_log(edit self, trail: Trail, edit files: [LogFile], at: Size) 
   kept = @find_remnant(trail, edit files[at])
   pending_gap: Gap? = if sign is none { none } else { :missed }
   file = files[at]
-  is_copy = not file.is_live and @is_taken_for_copy(files, file)
+  is_copy = not file.is_live and @is_taken_for_copy(files, at)
   @history.last_number += 1
   @history.logs.push(Generation {
     number: @history.last_number,
@@ -558,10 +558,15 @@ fn Matching.find_compressed(self, edit files: [LogFile], deleted: Size, end: Siz
 }
 
 // For a rotated file that was never seen live. With no time of birth, it has to count as a copy.
-fn Matching.is_taken_for_copy(self, files: [LogFile], file: LogFile) -> Bool {
-  file.is_compressed()
-    or file.id.born is none
-    or files.any(live => @is_live_for(live, file) and live.predates(file))
+fn Matching.is_taken_for_copy(self, files: [LogFile], at: Size) -> Bool {
+  file = files[at]
+  if file.is_compressed() or file.id.born is none { return true }
+
+  // The file that it was copied from may have been renamed since.
+  files.any(live => @is_live_for(live, file) and live.predates(file))
+    or files[at + 1..].any(newer => {
+      newer.series == file.series and not newer.is_compressed() and newer.predates(file)
+    })
 }
 
 fn Matching.note_sightings(edit self, files: [LogFile]) {

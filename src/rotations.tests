@@ -841,3 +841,9 @@ test "a banner that's copied, written again and deleted isn't lost silently"
   summary = play(edit writer, false, [:rotate, :rotate, :change_style, :compress, :rotate])
   expect summary == "B B <lookalike>"
 }
+
+test "a copy has its gap even if its original has been renamed since" with FileInfo = Births {} {
+  var writer = Controller { style: :copy_and_truncate, has_bare_banners: true }
+  steps: List<Step> = [:rotate, :change_style, :change_style, :write, :rotate, :rotate]
+  expect play(edit writer, false, steps) == "B B <copied> B"
+}
