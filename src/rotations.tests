@@ -269,6 +269,7 @@ type Follower {
   tuning: Tuning,
   // Whether each look comes just before the reports of what it sees, as it may on a busy farm.
   are_reports_late: Bool = false,
+  was_killed: Bool = false,
   // These are none after a kill.
   archive: Archive? = none,
   turbine: Turbine? = none,
@@ -307,7 +308,8 @@ fn Follower.take_step(edit self, edit writer: Controller, step: Step) {
   match step {
     :start => @start()
     :look => {
-      writer.note_look()
+      // During a head start, late reports can't show that a new file was seen before it went.
+      if not (@are_reports_late and @was_killed) { writer.note_look() }
       @look()
     }
     :linger => {
@@ -320,6 +322,7 @@ fn Follower.take_step(edit self, edit writer: Controller, step: Step) {
     }
     :kill => {
       writer.note_kill()
+      @was_killed = true
       (@archive, @turbine, @inbox) = (none, none, [])
     }
     else => writer.take_step(step)
