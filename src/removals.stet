@@ -45,8 +45,8 @@ type Tally {
   compressions: Size = 0,
   // How many of the others were of newcomers.
   newcomers: Size = 0,
-  // The new compressed files whose plain ones were never seen.
-  survivors: Set<FileId> = Set(),
+  // The new compressed files whose plain ones were never seen. With no births, two can share an id.
+  survivors: Set<(FileId, Tail)> = Set(),
   // When something was last seen whose report may still be on its way.
   last_seen: MonotonicTime? = none,
 }
@@ -128,7 +128,7 @@ pub fn Removals.see_compressed(edit self, edit files: [LogFile]) {
       @head_start.increment(files[at].series)
     } else {
       edit tally = @tallies.get_or_insert(files[at].series, Tally {})
-      tally.survivors.add(files[at].id)
+      tally.survivors.add((files[at].id, files[at].tail))
       tally.last_seen = Clock.monotonic()
     }
   }

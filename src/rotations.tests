@@ -527,6 +527,7 @@ const past_stints = """
   2:restart 11:restart 4:save 1:restart 10:restart 10:start 4:save
   12:kill 2:save 8:kill 11:kill 5:start 1:save 6:start 5:save 5:start 9:start
   10:look 12:look 12:look 12:restart 1:save 1:look 12:look 12:look 12:save
+  1:save 9:start 9:look 8:save 8:save 4:save 7:start
   """
 
 test "routines that once went wrong" {
@@ -545,7 +546,9 @@ test "routines that once went wrong" {
     keeps_all: false,
   }
 
-  expect_routine_to_land(routine, stints, false, false, Births { are_kept: each(false, true) })
+  expect_routine_to_land(routine, stints, false, each(false, true), Births {
+    are_kept: each(false, true),
+  })
 }
 
 // A job that stalls for the whole linger is taken to have ended, so this lets none do that. Nor
