@@ -196,11 +196,17 @@ fn Matching.find_moved(self, edit files: [LogFile], at: Size) -> Size? {
     if @holders.has(log.number) or not files[at].consists_of(contents) { continue }
     if @may_inherit(log, files, at) { return index }
     if files[at].is_live or not @may_hold(files[at], log) { continue }
-    was_just_compressed = log.gone_since is none and names.is_gzip_of(files[at].name, log.name)
-    if was_just_compressed or not @starts_another(log, edit files, at, contents) { return index }
+    if was_just_compressed(log, files[at]) or not @starts_another(log, edit files, at, contents) {
+      return index
+    }
   }
 
   none
+}
+
+// Whether this may be what became of a log's plain file, which was there at the last look.
+fn was_just_compressed(log: Generation, file: LogFile) -> Bool {
+  file.is_compressed() and log.gone_since is none and not log.name.ends_with(".gz")
 }
 
 // Whether a file besides the one at `at` has this start, which suggests that it's a banner.
@@ -441,11 +447,8 @@ fn Matching.hand_over(edit self, index: Size, files: [LogFile], at: Size) {
   is_in_order = @is_in_order(@history.logs[index], files, at)
   is_past_banner = @is_past_banner(@history.logs[index].archived.size)
   edit log = @history.logs[index]
-  was_just_compressed =
-    file.is_compressed() and log.gone_since is none and not log.name.ends_with(".gz")
-  if log.whole is not none and not (is_past_banner or (was_just_compressed and is_in_order)) {
-    log.doubt(:lookalike)
-  }
+  is_sure = is_past_banner or (was_just_compressed(log, file) and is_in_order)
+  if log.whole is not none and not is_sure { log.doubt(:lookalike) }
 
   if file.is_live {
     log.doubt(:copied)
