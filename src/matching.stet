@@ -539,7 +539,8 @@ fn Matching.sign_of_missed_log(self, series: Text?, edit files: [LogFile], at: S
 
   before = try names.counter(files[previous].name)
   has_hole = if names.counter(files[at].name) is some(after) {
-    (before - after).abs() > 1
+    (low, high) = (min(before, after), max(before, after))
+    high - low > 1 and high - low > 1 + @count_set_aside(latest, files, low, high)
   } else {
     before > 1
       and not files.any(
@@ -548,6 +549,18 @@ fn Matching.sign_of_missed_log(self, series: Text?, edit files: [LogFile], at: S
   }
 
   if has_hole { :hole } else { none }
+}
+
+// Counts the numbers between these two whose files are there, but hold no log of their own.
+fn Matching.count_set_aside(self, log: Generation, files: [LogFile], low: Int, high: Int) -> Size {
+  var numbers = Set<Int>()
+  for at, file in files {
+    if file.is_deleted or file.size == 0 or @is_known(files, at) { continue }
+    if not @may_hold(file, log) { continue }
+    if names.counter(file.name) is some(number) and low < number < high { numbers.add(number) }
+  }
+
+  numbers.size
 }
 
 // Finds what a deleted file was compressed into, among the files that are older than `end`.

@@ -826,6 +826,7 @@ const past_failures = """
   rename rotate finish_job compress compress compress look linger look finish_job change_style change_style write rotate finish_job rotate
   rename rotate finish_job compress_and_keep finish_job rotate look finish_job change_style change_style look compress finish_job rotate finish_job rotate
   copy_and_truncate rotate change_style rotate change_style compress finish_job rotate finish_job compress compress expire change_style rotate
+  rename rotate rotate write rotate compress compress change_style write change_style rotate compress
   """
 
 test "sequences that once went wrong" {
