@@ -287,7 +287,14 @@ fn Matching.may_be_copy(self, files: [LogFile], at: Size, original: Size) -> Boo
     return not file.predates(files[original])
   }
 
-  not files.any(live => @is_live_for(live, file) and file.predates(live))
+  if files.any(live => @is_live_for(live, file)) {
+    return not files.any(live => @is_live_for(live, file) and file.predates(live))
+  }
+
+  // The live file has just been renamed, and the next one isn't there yet.
+  newest = files.find_last_where(other => other.series == file.series and not other.is_deleted)
+  renamed = files[newest else return true]
+  renamed.is_compressed() or not file.predates(renamed)
 }
 
 // A compressed file is as old as its plain one, so its age can't show that it's a copy.

@@ -855,3 +855,16 @@ test "a copy has its gap even if its original has been renamed since" with FileI
   steps: List<Step> = [:rotate, :change_style, :change_style, :write, :rotate, :rotate]
   expect play(edit writer, false, steps) == "B B <copied> B"
 }
+
+test "a log with only a banner isn't taken for a copy while there's no live file"
+    with FileInfo = Births {} {
+  var writer = Controller {
+    style: :rename,
+    habits: Habits { is_slow: true },
+    has_bare_banners: true,
+  }
+
+  twice: List<Step> = [:rotate, :finish_job, :rotate, :finish_job]
+  steps = twice + [Step.write, :rotate, :rotate, :rotate, :look]
+  expect play(edit writer, false, steps) == "B B B 1 B"
+}
