@@ -116,7 +116,9 @@ pub fn Archive.scan<E>(self, from: Size, visit: fn([u8]) -> Bool fails E) {
 
 fn Archive.next_chunk(self, edit at: Size) -> List<u8>? {
   if at < @file.size { return @file.file.next_at(edit at) }
-  if at == @end() { return none }
+
+  // It's past the end if someone else has added to the file.
+  if at >= @end() { return none }
   copy @batch[replace(edit at, @end()) - @file.size..]
 }
 

@@ -51,3 +51,16 @@ test "a missing or damaged place isn't taken for a fresh start" {
   io.remove("out/place")
   expect Archive.open("out") fails e and "{e}".contains("doesn't match")
 }
+
+test "a scan doesn't panic if someone has added to the open archive" {
+  count_to_three()
+  archive = Archive.open("out")
+  Fs.files["out/archive.tsv"].extend("stray\n")
+  var records = List<Text>()
+  archive.scan(0, record => {
+    records.push(record.utf8_lossy())
+    true
+  })
+
+  expect records.first_items(3) == ["1", "2", "3"]
+}
