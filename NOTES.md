@@ -1,7 +1,8 @@
 # Notes
 
 ## Open questions
-None.
+- Should a log wait while another series' `.gz` is being written? Today it does, as a line below says. If it's truncated with no copy in that time, it loses more lines than it would have alone, which strains rule 8.
+- Is the head start below worth its risk? It trades a needless `missed` gap at some restarts during a rotation for a narrow way in which a real one can be hidden.
 
 ## Rules that must always hold
 1. Every complete line that the follower can still find lands in the archive, byte for byte, under its turbine's name.
@@ -30,7 +31,11 @@ None.
 - All of a turbine's logs wait for a compressed file that can't be unpacked yet, until it has been quiet for `--linger`.
 - A new log that follows a hole in the rotated files' numbers waits for up to `--linger`, since a rotation may be under way. If the hole is still there, it gets a `missed` gap.
 - A file that's made and removed between two looks has no `missed` gap if it was gzipped to its own name plus `.gz`, and the follower gets to see that file. With another name, or a format that can't be read, it has one.
+- The follower has a head start for two seconds after its first look at a turbine. Each file that this look found compressed, or gone with nothing left to read, excuses the unseen removal of one rotated file that was there from the start, or was gzipped. So a log that's made, renamed, gzipped and moved out of the folder unseen in that time may have no gap. And a file that's both made and deleted in that time may get a needless one.
+- A log that comes and goes unseen may also have no gap within two seconds of another file in its series being moved out of the folder or renamed over.
 - A rotated file's own `.gz` may sit beside it, as after `gzip -k`, and only the plain one is read. A short `.gz` gets a `lookalike` gap unless it has both that file's name and its time.
+- If a log is in doubt for two reasons at once, it may get only the first one's gap.
+- On a disk with no times of birth, a rotated file that's deleted and made again at once, with the same inode and bytes, may get a needless `missed` gap.
 - Zero bytes at the start of a log are skipped, since a writer that keeps its position leaves them after a truncation.
 - A `lookalike` gap for a copy is written once the copy has been quiet for `--linger`, or its original has gone, so it may follow later lines. An `unreadable` gap has the log number 0.
 - A copy that has been quiet for `--linger` beside its original is a backup. If the original is truncated after that, its gap is `lost`, and not `copied`.
