@@ -229,6 +229,28 @@ test "a copy that lacks the last lines that were read doesn't repeat the rest"
   expect follower.settle() == "<copied> B d"
 }
 
+test "such a copy isn't read again if it only turns up after the truncation"
+    with FileInfo = Births {} {
+  var follower = following("B\nlong line\na\n")
+  truncate("wt.log")
+  append("wt.log", "B\nb\n")
+  expect follower.pass() == "<lost> B b"
+  append("wt.log.1.gz", gzip.compress("B\nlong line\n"))
+  expect follower.settle() == ""
+}
+
+test "such a copy isn't read again after its folder has been away" with FileInfo = Births {} {
+  var follower = following("B\nlong line\na\n")
+  append("wt.log.1", "B\nlong line\n")
+  truncate("wt.log")
+  append("wt.log", "B\nb\n")
+  expect follower.settle() == "<copied> B b"
+  io.rename("farm/T1", "away")
+  expect follower.pass() == ""
+  io.rename("away", "farm/T1")
+  expect follower.settle() == ""
+}
+
 test "a short log with the same banner isn't taken for such a copy" with FileInfo = Births {} {
   var follower = following("B\na\nb\nc\n")
   truncate("wt.log")
@@ -242,6 +264,18 @@ test "a log that loses only its end isn't archived again" with FileInfo = Births
   truncate("wt.log")
   append("wt.log", "B\nlong line\nc\n")
   expect follower.settle() == "<lost> c"
+}
+
+test "a log that loses its end isn't read again if it's compressed before the next look"
+    with FileInfo = Births {} {
+  var follower = following("B\nlong line\na\nb\n")
+  follower.restart()
+  truncate("wt.log")
+  append("wt.log", "B\nlong line\nc\n")
+  rename("wt.log", "wt.log.1")
+  append("wt.log", "B\nd\n")
+  compress("wt.log.1")
+  expect follower.settle() == "<lost> c <copied> B d"
 }
 
 test "a log isn't read again when it's compressed" with FileInfo = Births {} {
