@@ -278,6 +278,62 @@ test "a log that loses its end isn't read again if it's compressed before the ne
   expect follower.settle() == "<lost> c <copied> B d"
 }
 
+type LineCount = Int where 0 <= it <= 3
+type Interlude = look | linger | restart | look_while_away
+type Interludes = List<Interlude> where it.size <= 4
+
+fn Follower.go_through(edit self, interludes: [Interlude]) -> Text {
+  var added = ""
+  for interlude in interludes {
+    match interlude {
+      :look => added.add(" {@pass()}")
+      :linger => added.add(" {@settle()}")
+      :restart => @restart()
+      :look_while_away => {
+        io.rename("farm/T1", "away")
+        added.add(" {@pass()}")
+        io.rename("away", "farm/T1")
+      }
+    }
+  }
+
+  added
+}
+
+fn numbered(word: Str, count: LineCount) -> Text {
+  List.filled_by(count, at => "{word}{at}\n").join("")
+}
+
+test "lines that a file shares with a log land once, whenever and however the file turns up" (
+  start: (Bool, LineCount),
+  only_in_log: LineCount,
+  only_in_file: LineCount,
+  is_gzipped: Bool,
+  is_truncated: Bool,
+  interludes: (Interludes, Interludes),
+) with FileInfo = Births {} {
+  // A short file that goes its own way is another log, which only starts alike.
+  is_past_banner = start.0 or (only_in_log > 0 and only_in_file > 0)
+  common =
+    "B\n" + (if is_past_banner { "past_the_banner\n" } else { "s\n" }) + numbered("c", start.1)
+  var follower = following(common + numbered("l", only_in_log))
+  follower.restart()
+  if is_truncated { truncate("wt.log") } else { delete("wt.log") }
+  append("wt.log", "B\nnext\n")
+  var added = follower.go_through(interludes.0)
+
+  contents = common + numbered("f", only_in_file)
+  if is_gzipped {
+    append("wt.log.1.gz", gzip.compress(contents))
+  } else {
+    append("wt.log.1", contents)
+  }
+
+  added += follower.go_through(interludes.1) + " " + follower.settle()
+  landed = added.words().filter(word => not word.starts_with("<"))
+  expect landed.sorted() == ("B next " + numbered("f", only_in_file)).words().list().sorted()
+}
+
 test "a log isn't read again when it's compressed" with FileInfo = Births {} {
   var follower = following("B\na\nha")
   rename("wt.log", "wt.log.1")
