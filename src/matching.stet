@@ -58,7 +58,7 @@ pub fn Matching.new(
     if not matching.is_known(files, at) { matching.identify(trail, edit files, at) }
   }
 
-  matching.note_sightings(files)
+  matching.note_sightings(files, trail.archive.end())
   matching
 }
 
@@ -163,7 +163,7 @@ fn Matching.identify(edit self, trail: Trail, edit files: [LogFile], at: Size) {
   }
 
   if not files[at].is_live and @recognize_spare(edit files[at]) { return }
-  if @find_outrun(trail, edit files[at]) is some(index) {
+  if @find_outrun(trail, edit files, at, :just_now) is some(index) {
     return @end_at_copy(index, edit files[at])
   }
 
@@ -172,6 +172,10 @@ fn Matching.identify(edit self, trail: Trail, edit files: [LogFile], at: Size) {
   }
 
   if @find_continued(edit files, at) is some(index) { return @continue_in(index, edit files, at) }
+  if @find_outrun(trail, edit files, at, :earlier) is some(index) {
+    return @end_at_copy(index, edit files[at])
+  }
+
   @begin_log(trail, edit files, at)
 }
 
@@ -349,13 +353,16 @@ fn Matching.add_spare(edit self, edit file: LogFile) {
   @history.spares.push(Spare { file: file.id, contents: file.whole(), series: file.series })
 }
 
-// Finds a log that has just lost its file, and was read further than this copy of it goes.
-fn Matching.find_outrun(self, trail: Trail, edit file: LogFile) -> Size? {
-  if file.is_live { return none }
+type Loss = just_now | earlier
+
+// Finds a log that has lost its file, and was read further than the copy of it at `at` goes.
+fn Matching.find_outrun(self, trail: Trail, edit files: [LogFile], at: Size, lost: Loss) -> Size? {
+  if files[at].is_live { return none }
   for index, log in reverse @history.logs {
-    if @holders.has(log.number) or log.gone_since is not none { continue }
-    if not (@is_past_banner(file.size) or @may_hold(file, log)) { continue }
-    if file.size < log.archived.size and trail.overlap(log, edit file).is_all_of_file {
+    if @holders.has(log.number) or (log.gone_since is none) != (lost is :just_now) { continue }
+    fits = @may_hold(files[at], log) and (lost is :just_now or @is_in_order(log, files, at))
+    if not (fits or @is_past_banner(files[at].size)) { continue }
+    if files[at].size < log.archived.size and trail.overlap(log, edit files[at]).is_all_of_file {
       return index
     }
   }
@@ -520,12 +527,18 @@ fn Matching.is_in_place(self, series: Text, files: [LogFile]) -> Bool {
   file.is_current() and file.series == series
 }
 
-// Returns what this file has kept of the log that it held, if it has only lost its end, as it may
-// in a power cut.
+// Returns what this file has kept of a log that has lost its end, as one may in a power cut.
 fn Matching.find_remnant(self, trail: Trail, edit file: LogFile) -> Fingerprint {
-  log = @history.last_held_by(file.id) else return Fingerprint {}
-  kept = trail.overlap(log, edit file).lines
-  if @is_past_banner(kept.size) { kept } else { Fingerprint {} }
+  var longest = Fingerprint {}
+  last_held = @history.last_held_by(file.id)?.number
+  for log in @history.logs {
+    if @holders.has(log.number) and log.number != last_held { continue }
+    if not @is_past_banner(min(file.size, log.archived.size)) { continue }
+    kept = trail.overlap(log, edit file).lines
+    if @is_past_banner(kept.size) and kept.size > longest.size { longest = kept }
+  }
+
+  longest
 }
 
 type Sign = cleared_away | hole
@@ -592,7 +605,7 @@ fn Matching.is_taken_for_copy(self, files: [LogFile], at: Size) -> Bool {
     })
 }
 
-fn Matching.note_sightings(edit self, files: [LogFile]) {
+fn Matching.note_sightings(edit self, files: [LogFile], archive_end: Size) {
   latest = @history.last_number
   for edit log in @history.logs {
     at = @holders.get(log.number) else {
@@ -610,6 +623,11 @@ fn Matching.note_sightings(edit self, files: [LogFile]) {
     if file.is_live and log.series is none { log.series = file.series }
     (log.name, log.seen) = (file.name, file.tail)
     (log.was_deleted, log.gone_since) = (file.is_deleted, none)
+
+    // A log in a backlog may wait long for its turn, and a trail needn't search that stretch.
+    if log.archived == log.skipped and file.size > log.archived.size {
+      log.records_from = archive_end
+    }
   }
 
   forgotten = @history.logs.filter(log => @may_forget(log))
