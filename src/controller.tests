@@ -45,6 +45,8 @@ pub fn rename(from: Str, to: Str) { io.rename(path(from), path(to)) }
 
 pub fn delete(name: Str) { io.remove(path(name)) }
 
+pub fn link(from: Str, to: Str) { file_details.make_hard_link(path(from), path(to)) }
+
 pub fn truncate(name: Str) {
   file = io.open_to_write(path(name))
   file.resize(0)

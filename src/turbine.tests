@@ -3,7 +3,7 @@ import io
 import system { FakeDisk, FakeLog }
 import tasks
 import ./controller {
-  Births, append, compress, compress_and_keep, delete, duplicate, rename, summarize, truncate,
+  Births, append, compress, compress_and_keep, delete, duplicate, link, rename, summarize, truncate,
 }
 
 with Fs, Disk, FileInfo, FileControl = FakeDisk.new(), Log = FakeLog.new()
@@ -147,6 +147,24 @@ test "a new log waits while the renamed one's writer finishes, but not for ever"
   expect follower.settle() == "B c"
   writer.add("late\n")
   expect follower.pass() == "late"
+}
+
+test "a file with two names doesn't hold up the next log for ever" with FileInfo = Births {} {
+  var follower = following("B\na\n")
+  _writer = io.open_to_write("farm/T1/wt.log")
+  rename("wt.log", "wt.log.1")
+  link("wt.log.1", "wt.log.kept")
+  append("wt.log", "B\nb\n")
+  expect follower.settle() == "B b"
+}
+
+test "a finished log with two names isn't read again" with FileInfo = Births {} {
+  io.make_folders("farm/T1/kept")
+  append("wt-01.log", "B\na\n")
+  link("wt-01.log", "kept/wt-01.log")
+  append("wt-02.log", "B\nb\n")
+  var follower = Follower { turbine: new_turbine(), archive: Archive.open("out") }
+  expect follower.settle() == "B a B b"
 }
 
 fn copy_and_truncate(to: Str) {
