@@ -4,7 +4,7 @@ import io
 import system { FakeDisk, FakeLog }
 import tasks
 import ./archive { Archive }
-import ./controller { Births, append, copy_time, delete, path, rename, summarize, truncate }
+import ./controller { Births, append, copy_time, delete, link, path, rename, summarize, truncate }
 import ./matching { Tuning }
 import ./records { Gap }
 import ./removals { Report }
@@ -787,6 +787,45 @@ test "a neighbor's copy that has gone lends a log neither its inode nor its cont
 
   expect play_on_new_disk(writer, neighbor, turns, false, Births { are_kept: is_bare })
     == if is_bare { "B <lookalike>" } else { "B 1 <copied> B 2" }
+}
+
+// Gives each of the turbine's files a second name, and takes it from each that has lost its first.
+fn Controller.update_links(self) {
+  io.make_folders(path("links"))
+  files = io.list("farm/T1").filter(entry => entry.stat.kind is :file)
+  wanted = Map.of(files, entry => ("links/wt-{entry.stat.inode}.log", entry.name))
+  for name in io.list_names(path("links")) {
+    if not wanted.has("links/{name}") { delete("links/{name}") }
+  }
+
+  for name, target in wanted {
+    if not io.exists(path(name)) { link(target, name) }
+  }
+}
+
+fn play_with_links(take writer: Controller, steps: [Step], has_links: Bool) -> Text {
+  with Fs, Disk, FileInfo, FileControl = FakeDisk.new() {
+    with FileInfo = Births {} {
+      var follower = Follower.new(false)
+      writer.begin_log()
+      for step in script(steps) {
+        if has_links and step is :look { writer.update_links() }
+        follower.take_step(edit writer, step)
+      }
+
+      summarize(io.read("out/archive.tsv"))
+    }
+  }
+}
+
+test "links to a turbine's files change nothing in the archive" (
+  style: Style,
+  habits: Habits,
+  has_bare_banners: Bool,
+  steps: List<Step>,
+) {
+  writer = Controller { style, habits, has_bare_banners }
+  expect play_with_links(writer, steps, true) == play_with_links(writer, steps, false)
 }
 
 // Each line is a style and then steps, which generated runs once found a fault with.
