@@ -20,12 +20,12 @@ pub fn Folder.new(path: Path) -> Folder { Folder { path, removals: Removals.new(
 pub fn Folder.look(edit self) {
   @listing = list_logs(@path)
   last_listing = Frozen.of(@files.filter_map(file => if file.is_deleted { none } else { file.id }))
-  all_names = @listing.map(entry => entry.name)
+  found = name_each_once(@listing)
 
   // A closed file seems to have gone, and another to have come, once it has been written to.
   var closed = List<Departure>()
   for edit file in @files {
-    if file.is_deleted or @listing.any(entry => file.is_same(entry)) { continue }
+    if file.is_deleted or found.any(((entry, _)) => file.is_same(entry)) { continue }
     file.mark_deleted(last_listing)
     @removals.see(file)
     if not file.is_open() { closed.push(Departure.of(file)) }
@@ -33,9 +33,7 @@ pub fn Folder.look(edit self) {
 
   @files.retain(file => file.is_open() or not file.is_deleted)
 
-  // Live names come last, so that a file with two names goes by its live one.
-  for entry in @listing.sorted_by(entry => names.is_live(entry.name, all_names)) {
-    is_live = names.is_live(entry.name, all_names)
+  for (entry, is_live) in found {
     if edit @files.first_where(file => file.is_same(entry)) is some(known) {
       known.found_at(entry, is_live)
     } else {
@@ -67,6 +65,15 @@ pub fn Folder.look(edit self) {
   }
 
   @sort()
+}
+
+// Returns one entry for each file, and whether its name is live. A file with several names goes by
+// a live one, or else by one that isn't in a subfolder.
+fn name_each_once(listing: [io.WalkEntry]) -> List<(io.WalkEntry, Bool)> {
+  all_names = listing.map(entry => entry.name)
+  var all = listing.map(entry => (entry, names.is_live(entry.name, all_names)))
+  all.sort_by(((entry, is_live)) => (is_live, not entry.name.contains("/")))
+  Map.of(all, named => ((named.0.stat.device, named.0.stat.inode), named)).values()
 }
 
 // Names say nothing about the order of two series, so each is sorted again within its own places.
