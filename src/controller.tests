@@ -47,6 +47,10 @@ pub fn delete(name: Str) { io.remove(path(name)) }
 
 pub fn link(from: Str, to: Str) { file_details.make_hard_link(path(from), path(to)) }
 
+pub fn symlink(target: Str, name: Str) {
+  file_details.make_symlink_below(io.Folder.open_to_edit("farm/T1"), name, target)
+}
+
 pub fn truncate(name: Str) {
   file = io.open_to_write(path(name))
   file.resize(0)

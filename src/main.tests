@@ -10,7 +10,8 @@ import server/scenarios {
   start_command, wait, write_file,
 }
 import ./controller {
-  append, compress, compress_and_keep, delete, duplicate, path, rename, summarize, truncate,
+  append, compress, compress_and_keep, delete, duplicate, link, path, rename, summarize, symlink,
+  truncate,
 }
 
 with scenarios
@@ -161,6 +162,33 @@ test "a log that comes and goes while the follower is held up is admitted as a g
 
     wait(5s)
     expect archived() == "a b <missed> d"
+  })
+}
+
+test "no log is said to be missed when a link to the current one is moved on" {
+  on_farm(() => {
+    is_hard = each(false, true)
+    for day in 1..=2 {
+      append("wt-0{day}.log", "day{day}\n")
+      delete("wt.log")
+      if is_hard { link("wt-0{day}.log", "wt.log") } else { symlink("wt-0{day}.log", "wt.log") }
+      if day == 1 { _ = start_command("farm out --linger 1s") }
+      wait(4s)
+    }
+
+    expect archived() == "day1 day2"
+  })
+}
+
+test "no log is said to be missed when a folder that's named like one is removed" {
+  on_farm(() => {
+    append("wt.log", "a\n")
+    io.make_folders(path("old.logs"))
+    _ = start_command("farm out")
+    wait(1s)
+    delete("old.logs")
+    wait(1s)
+    expect archived() == "a"
   })
 }
 
