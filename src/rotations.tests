@@ -4,7 +4,9 @@ import io
 import system { FakeDisk, FakeLog }
 import tasks
 import ./archive { Archive }
-import ./controller { Births, append, copy_time, delete, link, path, rename, summarize, truncate }
+import ./controller {
+  Births, append, copy_time, delete, link, path, rename, summarize, symlink, truncate,
+}
 import ./matching { Tuning }
 import ./records { Gap }
 import ./removals { Report }
@@ -328,6 +330,10 @@ fn Follower.take_step(edit self, edit writer: Controller, step: Step) {
     else => writer.take_step(step)
   }
 
+  @collect_reports(edit writer)
+}
+
+fn Follower.collect_reports(edit self, edit writer: Controller) {
   reports = replace(edit writer.reports, [])
   if @turbine is not none { @inbox.extend(reports) }
 }
@@ -789,27 +795,42 @@ test "a neighbor's copy that has gone lends a log neither its inode nor its cont
     == if is_bare { "B <lookalike>" } else { "B 1 <copied> B 2" }
 }
 
+type Link = hard | symbolic
+
 // Gives each of the turbine's files a second name, and takes it from each that has lost its first.
-fn Controller.update_links(self) {
+fn Controller.update_links(edit self, kind: Link) {
   io.make_folders(path("links"))
   files = io.list("farm/T1").filter(entry => entry.stat.kind is :file)
   wanted = Map.of(files, entry => ("links/wt-{entry.stat.inode}.log", entry.name))
-  for name in io.list_names(path("links")) {
-    if not wanted.has("links/{name}") { delete("links/{name}") }
+  linked = io.list_names(path("links")).map(name => "links/{name}")
+  for name in linked {
+    if not wanted.has(name) { @remove(name) }
   }
 
   for name, target in wanted {
-    if not io.exists(path(name)) { link(target, name) }
+    if linked.has(name) { continue }
+    @reports.push(:created(name))
+    match kind {
+      :hard => link(target, name)
+      :symbolic => symlink("../{target}", name)
+    }
   }
 }
 
-fn play_with_links(take writer: Controller, steps: [Step], has_links: Bool) -> Text {
+fn play_with_links(take writer: Controller, steps: [Step], links: Link?) -> Text {
   with Fs, Disk, FileInfo, FileControl = FakeDisk.new() {
     with FileInfo = Births {} {
-      var follower = Follower.new(false)
+      var follower = Follower.new(false), has_looked = false
       writer.begin_log()
       for step in script(steps) {
-        if has_links and step is :look { writer.update_links() }
+        if links is some(kind) and step is :look {
+          writer.update_links(kind)
+
+          // No follower could tell a link that goes before its first look from a log.
+          if has_looked { follower.collect_reports(edit writer) } else { writer.reports.clear() }
+        }
+
+        if step is :look | :kill { has_looked = step is :look }
         follower.take_step(edit writer, step)
       }
 
@@ -823,9 +844,10 @@ test "links to a turbine's files change nothing in the archive" (
   habits: Habits,
   has_bare_banners: Bool,
   steps: List<Step>,
+  kind: Link,
 ) {
   writer = Controller { style, habits, has_bare_banners }
-  expect play_with_links(writer, steps, true) == play_with_links(writer, steps, false)
+  expect play_with_links(writer, steps, kind) == play_with_links(writer, steps, none)
 }
 
 // Each line is a style and then steps, which generated runs once found a fault with.
