@@ -42,6 +42,7 @@
 - On a disk with no times of birth, a rotated file that was never seen live counts as a copy, and so has a `copied` gap. So does a gzipped one on any disk.
 - A log whose file has gone is remembered for 16 rotations of its series. If it comes back later than that, it's read again.
 - A file with several hard links is one log, under its live name if it has one.
+- The kernel only says that a name was removed. So any `.log` name that no look has seen, such as a lock file's, gives a `missed` gap when it goes. A log that's moved by `ln` and `rm` between two looks has one too.
 - Hidden files, lost+found and symbolic links are ignored. A turbine whose folder is renamed is a new turbine.
 - A tab, a newline or a backslash in a turbine's name is written as `\t`, `\n` or `\\`.
 - A turbine with a file or a subfolder that can't be read is logged once and tried again, while the others go on. If the farm itself can't be listed, the follower exits with 1.

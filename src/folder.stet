@@ -18,7 +18,8 @@ pub type Folder {
 pub fn Folder.new(path: Path) -> Folder { Folder { path, removals: Removals.new() } }
 
 pub fn Folder.look(edit self) {
-  @listing = list_logs(@path)
+  earlier = replace(edit @listing, list_logs(@path))
+  for name in removed_links(earlier, @listing) { @removals.see_name_go(name) }
   last_listing = Frozen.of(@files.filter_map(file => if file.is_deleted { none } else { file.id }))
   found = name_each_once(@listing)
 
@@ -70,10 +71,30 @@ pub fn Folder.look(edit self) {
 // Returns one entry for each file, and whether its name is live. A file with several names goes by
 // a live one, or else by one that isn't in a subfolder.
 fn name_each_once(listing: [io.WalkEntry]) -> List<(io.WalkEntry, Bool)> {
-  all_names = listing.map(entry => entry.name)
-  var all = listing.map(entry => (entry, names.is_live(entry.name, all_names)))
+  files = listing.filter(entry => entry.stat.kind is :file)
+  all_names = files.map(entry => entry.name)
+  var all = files.map(entry => (entry, names.is_live(entry.name, all_names)))
   all.sort_by(((entry, is_live)) => (is_live, not entry.name.contains("/")))
-  Map.of(all, named => ((named.0.stat.device, named.0.stat.inode), named)).values()
+  Map.of(all, named => (identity(named.0), named)).values()
+}
+
+// Returns the names that have gone, apart from each file's last. A renamed one hasn't gone.
+fn removed_links(before: [io.WalkEntry], after: [io.WalkEntry]) -> List<Text> {
+  var names_left = Map<Identity, Int>()
+  for entry in after { names_left.increment(identity(entry)) }
+  for entry in before {
+    if entry.stat.kind is :file { _ = names_left.get_or_insert(identity(entry), 1) }
+  }
+
+  // The names that are still there account for themselves first.
+  unchanged = Set.of(identities(after))
+  var removed = List<Text>()
+  for entry in before.sorted_by(entry => not unchanged.has((entry.name, identity(entry)))) {
+    edit left = names_left.get_or_insert(identity(entry), 0)
+    if left > 0 { left -= 1 } else { removed.push(entry.name) }
+  }
+
+  removed
 }
 
 // Names say nothing about the order of two series, so each is sorted again within its own places.
@@ -123,10 +144,20 @@ pub fn Folder.confirm(edit self) {
   for edit file in @files { file.mark_known() }
 }
 
-fn identities(listing: [io.WalkEntry]) -> List<(Text, Int)> {
-  listing.map(entry => (entry.name, entry.stat.inode))
+// A symbolic link can't be held open, so only its time tells it from the next one with its inode.
+data Identity { device: Int, inode: Int, linked_at: Int? }
+
+fn identity(entry: io.WalkEntry) -> Identity {
+  stat = entry.stat
+  linked_at: Int? = if stat.kind is :link { stat.modified.to_nanos() } else { none }
+  Identity { device: stat.device, inode: stat.inode, linked_at }
 }
 
+fn identities(listing: [io.WalkEntry]) -> List<(Text, Identity)> {
+  listing.map(entry => (entry.name, identity(entry)))
+}
+
+// This includes symbolic links, which aren't read, since the kernel reports their removals too.
 // A folder that has gone has no logs, though the deleted ones may still have lines to read.
 fn list_logs(path: Path) -> List<io.WalkEntry> {
   entries = io.walk(
@@ -136,5 +167,5 @@ fn list_logs(path: Path) -> List<io.WalkEntry> {
     return []
   }
 
-  entries.filter(entry => entry.stat.kind is :file and names.is_log(entry.name))
+  entries.filter(entry => entry.stat.kind is :file | :link and names.is_log(entry.name))
 }

@@ -100,9 +100,13 @@ pub fn Removals.lose_reports(edit self) {
 }
 
 pub fn Removals.see(edit self, gone: LogFile) {
-  edit tally = @tallies.get_or_insert(gone.series, Tally {})
-  (tally.seen, tally.last_seen) = (tally.seen + 1, Clock.monotonic())
+  @see_name_go(gone.name)
   if not gone.is_compressed() { @departed.push(Departure.of(gone)) }
+}
+
+pub fn Removals.see_name_go(edit self, name: Str) {
+  edit tally = @tallies.get_or_insert(names.series(name), Tally {})
+  (tally.seen, tally.last_seen) = (tally.seen + 1, Clock.monotonic())
 }
 
 // Takes back a removal that was just seen, of a file that had only been written to.

@@ -26,6 +26,7 @@ Pending is Inbox {
     (turbine, below) = path.cut('/')
     edit reports = @reports.changed.get_or_insert(turbine, [])
     file = below else return
+    if change.is_folder { return }
     match change.kind {
       :created => reports.push(:created(file))
       :moved_here => reports.push(:moved_here(file))
