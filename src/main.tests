@@ -165,6 +165,24 @@ test "a log that comes and goes while the follower is held up is admitted as a g
   })
 }
 
+test "so is one that's renamed over, or moved out of the folder" {
+  on_farm(() => {
+    append("wt.log", "a\n")
+    _ = start_command("farm out --linger 1s")
+    wait(5s)
+    main_host().pause(1s)
+    is_moved_out = each(false, true)
+    for line in ["b", "c"] {
+      if is_moved_out { io.rename(path("wt.log"), "shipped") }
+      append(".new", "{line}\n")
+      rename(".new", "wt.log")
+    }
+
+    wait(5s)
+    expect archived() == "a <missed> c"
+  })
+}
+
 test "no log is said to be missed when a link to the current one is moved on" {
   on_farm(() => {
     is_hard = each(false, true)
