@@ -499,3 +499,64 @@ test "a log that's lost as soon as the follower has started isn't excused by old
     expect archived() == "B a <copied> B b <missed> B last"
   })
 }
+
+// How a controller gets rid of its live log, and puts the next one in its place.
+type Exit = deleted | overwritten | moved_out | hidden
+type Entrance = created | renamed | moved_in
+
+data Turnover { is_renamed_first: Bool, is_gzipped_first: Bool, exit: Exit, entrance: Entrance }
+
+fn Turnover.play(self, line: Str) {
+  var name = "wt.log"
+  if @is_renamed_first {
+    rename(name, "wt.log.old")
+    name = "wt.log.old"
+  }
+
+  if @is_gzipped_first {
+    compress(name)
+    name = "{name}.gz"
+  }
+
+  match @exit {
+    :deleted => delete(name)
+    :moved_out => io.rename(path(name), "shipped")
+    :hidden => rename(name, ".trash")
+    :overwritten => {
+      append(".empty", "")
+      rename(".empty", name)
+    }
+  }
+
+  match @entrance {
+    :created => append("wt.log", "{line}\n")
+    :renamed => {
+      append("wt.log.new", "{line}\n")
+      rename("wt.log.new", "wt.log")
+    }
+    :moved_in => {
+      write_file("incoming", "{line}\n")
+      io.rename("incoming", path("wt.log"))
+    }
+  }
+}
+
+test "a log that comes and goes unseen has a gap, however it and the one before it came and went" (
+  first: Turnover,
+  second: Turnover,
+  is_just_started: Bool,
+) {
+  on_farm(() => {
+    append("wt.log.1", "z\n")
+    compress("wt.log.1")
+    append("wt.log", "a\n")
+    _ = start_command("farm out --linger 1s")
+    wait(if is_just_started { 100ms } else { 5s })
+    main_host().pause(1h)
+    first.play("unseen")
+    second.play("last")
+    main_host().pause(0s)
+    wait(5s)
+    expect archived() == "z <copied> a <missed> last"
+  })
+}
