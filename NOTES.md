@@ -31,8 +31,8 @@
 - All of a turbine's logs wait for a compressed file that can't be unpacked yet, until it has been quiet for `--linger`.
 - A new log that follows a hole in the rotated files' numbers waits for up to `--linger`, since a rotation may be under way. If the hole is still there, it gets a `missed` gap.
 - A file that's made and removed between two looks has no `missed` gap if it was gzipped to its own name plus `.gz`, and the follower gets to see that file. With another name, or a format that can't be read, it has one.
-- The follower has a head start for two seconds after its first look at a turbine. Each file that this look found compressed, or gone with nothing left to read, excuses the unseen removal of one rotated file that was there from the start, or was gzipped. So a log that's made, renamed, gzipped and moved out of the folder unseen in that time may have no gap. And a file that's both made and deleted in that time may get a needless one.
-- A log that comes and goes unseen may also have no gap within two seconds of another file in its series being moved out of the folder or renamed over.
+- The follower has a head start for two seconds after its first look at a turbine. Each file that this look found compressed, or gone with nothing left to read, excuses the unseen removal of one rotated file that was there from the start, or was gzipped. So a log that's copied and truncated may have no gap of its own, if the copy is made, gzipped and moved out of the folder unseen in that time. And a file that's both made and deleted in that time may get a needless one.
+- A file that gets a live name, and is then deleted, renamed over, hidden or moved out of the folder before a look has found it, has a `missed` gap. One that only just lasts for a look may get a needless one. A rotator's copy that comes and goes unseen only has that gap if it's deleted, and may not within two seconds of another file in its series being moved out or renamed over.
 - A rotated file's own `.gz` may sit beside it, as after `gzip -k`, and only the plain one is read. A short `.gz` gets a `lookalike` gap unless it has both that file's name and its time.
 - If a log is in doubt for two reasons at once, it may get only the first one's gap.
 - On a disk with no times of birth, a rotated file that's deleted and made again at once, with the same inode and bytes, may get a needless `missed` gap.

@@ -65,9 +65,12 @@ fn Farm.commit(edit self) { tasks.uncanceled(forever, () => @archive.commit()) }
 fn Farm.close(edit self) { tasks.uncanceled(forever, () => @archive.settle()) }
 
 fn Farm.note(edit self, reports: watcher.Reports) {
-  for name, edit followed in @turbines {
-    if reports.are_some_lost { followed.folder.removals.lose_reports() }
-    changes = reports.changed.get(name) else continue
+  if reports.are_some_lost {
+    for _, edit followed in @turbines { followed.folder.removals.lose_reports() }
+  }
+
+  for name, changes in reports.changed {
+    edit followed = @turbines.get(name) else continue
     for change in changes { followed.folder.removals.report(change) }
     @due.add(name)
   }
@@ -100,6 +103,7 @@ fn Farm.run_round(edit self) {
   var is_behind = false
   for name in replace(edit @due, Set()) {
     if tasks.is_canceled() { return }
+    @note(watcher.Inbox.drain())  // A round can be long, and a look goes by the reports so far.
     status = @visit(name)
     if status is not :caught_up { @due.add(name) }
     if status is :behind { is_behind = true }

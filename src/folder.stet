@@ -47,6 +47,8 @@ pub fn Folder.look(edit self) {
     }
   }
 
+  @removals.passers.see(@listing.map(entry => entry.name))
+
   // A new file is a sign of rotation, so the live one's tail isn't trusted to speak for all of it.
   if @files.any(file => file.is_new) {
     for edit file in @files {

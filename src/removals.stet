@@ -5,18 +5,26 @@
 // way. Those reports may come after that look, and are excused by what it found.
 import ./log_file { LogFile }
 import ./names
+import ./passers { Passers }
 import ./place { FileId, Tail }
 
 // Some files go without a report, as when they're moved away. So one isn't expected for ever.
 const report_delay = 2s
 
 // What the kernel says has happened to a name.
-pub type Report = created(Text) | moved_here(Text) | moved_away(Text) | removed(Text)
+pub type Report =
+  | created(Text)
+  | moved_in(Text)  // from outside the turbine's folder
+  | moved_away(Text)
+  | moved_here(Text)  // from the name that was just moved away
+  | removed(Text)
 
 pub type Removals {
   // Each series has a tally, so that a file that goes unreported can't cover for another's log.
   tallies: Map<Text, Tally> = Map(),
   are_reports_lost: Bool = false,
+  // The tallies can't show a file that goes with no removal, as when another is renamed over it.
+  pub passers: Passers,
   // The gzipped files that are there, going by the reports so far.
   gzipped: Set<Text> = Set(),
   // The files that have come since the watch began, going by the reports so far.
@@ -61,11 +69,12 @@ fn Tally.expects_reports(self) -> Bool {
     and Clock.monotonic() - seen < report_delay
 }
 
-pub fn Removals.new() -> Removals { Removals {} }
+pub fn Removals.new() -> Removals { Removals { passers: Passers.new() } }
 
 pub fn Removals.report(edit self, report: Report) {
+  @passers.report(report)
   match report {
-    :created(name) => @arrive(name, true)
+    :created(name) | :moved_in(name) => @arrive(name, true)
     :moved_here(name) => @arrive(name, not replace(edit @is_moving_old_file, false))
     :moved_away(name) => @is_moving_old_file = not @leave(name)
     :removed(name) => {
@@ -97,6 +106,7 @@ pub fn Removals.lose_reports(edit self) {
   @are_reports_lost = true
   @gzipped.clear()
   @newcomers.clear()
+  @passers.lose_reports()
 }
 
 pub fn Removals.see(edit self, gone: LogFile) {
@@ -187,18 +197,21 @@ fn Removals.unexcused(self, series: Str, files: [LogFile]) -> Int {
 }
 
 // Returns each series in which a log may have been missed. Ask this after a look.
-pub fn Removals.missed_series(self, files: [LogFile]) -> List<Text> {
+pub fn Removals.missed_series(self, files: [LogFile]) -> Set<Text> {
   total = @tallies.keys().sum(series => @unexcused(series, files))
-  @tallies.filter_map((series, tally) => {
+  by_tally: List<Text> = @tallies.filter_map((series, tally) => {
     // A file that's renamed out of its series and then removed is seen in one and reported in
     // another.
     has_surplus = @unexcused(series, files) > 0 and (is_written(series, files) or total > 0)
     if has_surplus or (@are_reports_lost and tally.seen > 0) { series } else { none }
   })
+
+  Set.of(by_tally).union(@passers.missed)
 }
 
 // Call this once any gap has been admitted.
 pub fn Removals.settle(edit self) {
+  @passers.settle()
   if @are_reports_lost { @tallies.clear() }
   @tallies.retain((_, tally) => tally.surplus() <= 0 and tally.expects_reports())
   started_at = @started_at else Clock.monotonic()

@@ -822,6 +822,7 @@ fn play_with_links(take writer: Controller, steps: [Step], links: Link?) -> Text
     with FileInfo = Births {} {
       var follower = Follower.new(false), has_looked = false
       writer.begin_log()
+      writer.reports.clear()  // That was before the watch began.
       for step in script(steps) {
         if links is some(kind) and step is :look {
           writer.update_links(kind)

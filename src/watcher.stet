@@ -17,7 +17,11 @@ pub port Inbox {
   drain() -> Reports
 }
 
-shared type Pending { reports: Reports = Reports {} }
+shared type Pending {
+  reports: Reports = Reports {},
+  // By turbine, the kernel's number for the latest move.
+  moves: Map<Text, Int> = Map(),
+}
 
 Pending is Inbox {
   fn add(edit self, change: unix.Change) {
@@ -29,8 +33,12 @@ Pending is Inbox {
     if change.is_folder { return }
     match change.kind {
       :created => reports.push(:created(file))
-      :moved_here => reports.push(:moved_here(file))
-      :moved_away => reports.push(:moved_away(file))
+      :moved_here if @moves.get(turbine) == change.move_id => reports.push(:moved_here(file))
+      :moved_here => reports.push(:moved_in(file))
+      :moved_away => {
+        @moves[turbine] = change.move_id
+        reports.push(:moved_away(file))
+      }
       :removed => reports.push(:removed(file))
       else => {}
     }
