@@ -446,6 +446,18 @@ test "a hole in the rotated files' numbers is admitted as a gap" with FileInfo =
   expect follower.settle() == expected
 }
 
+test "logs land in order when their names come round again" with FileInfo = Births {} {
+  append("wt-1.log", "B\na\n")
+  var follower = Follower { turbine: new_turbine(), archive: Archive.open("out") }
+  expect follower.pass() == "B a"
+  follower.restart()
+  append("wt-2.log", "B\nb\n")
+  _ = tasks.sleep(1s)
+  truncate("wt-1.log")
+  append("wt-1.log", "B\nc\n")
+  expect follower.settle() == "<lost> B b B c"
+}
+
 test "a deleted file that can no longer be read leaves a gap, and holds nothing up"
     with FileInfo = Births {} {
   var follower = following("B\na\n")
