@@ -3,7 +3,8 @@ import io
 import system { FakeDisk, FakeLog }
 import tasks
 import ./controller {
-  Births, append, compress, compress_and_keep, delete, duplicate, link, rename, summarize, truncate,
+  Births, append, compress, compress_and_keep, delete, duplicate, link, path, rename, summarize,
+  truncate,
 }
 
 with Fs, Disk, FileInfo, FileControl = FakeDisk.new(), Log = FakeLog.new()
@@ -456,6 +457,45 @@ test "logs land in order when their names come round again" with FileInfo = Birt
   truncate("wt-1.log")
   append("wt-1.log", "B\nc\n")
   expect follower.settle() == "<lost> B b B c"
+}
+
+type RingSize = Int where 2 <= it <= 11
+type Naming = ascending | descending | dated
+
+// Each log gets the next of `size` live names, whose last file is truncated or deleted first.
+test "logs land in the order of their writing, however their live names are reused" (
+  size: RingSize,
+  naming: Naming,
+  is_truncated: Bool,
+  looks: [Bool; 14],
+  births: Births,
+) with FileInfo = births {
+  var follower = Follower { turbine: new_turbine(), archive: Archive.open("out") }, added = ""
+  for day, has_look in looks {
+    name = match naming {
+      :ascending => "wt-{day % size}.log"
+      :descending => "wt-{size - day % size}.log"
+      :dated => "wt-{20270101 + day}.log"
+    }
+
+    _ = tasks.sleep(1s)
+    if io.exists(path(name)) {
+      if is_truncated { truncate(name) } else { delete(name) }
+    }
+
+    append(name, "B\n{day}\n")
+
+    // No follower can tell that a file it has never seen was used before.
+    if has_look or day < size {
+      follower.restart()
+      added.add(" {follower.settle()}")
+    }
+  }
+
+  follower.restart()
+  days = "{added} {follower.settle()}".words().filter_map(word => word.to_int())
+  expect days.is_sorted() and Set.of(days).size == days.size
+  expect List.filled_by(size, back => looks.size - 1 - back).all(day => days.has(day))
 }
 
 test "a deleted file that can no longer be read leaves a gap, and holds nothing up"
