@@ -22,6 +22,7 @@
 - A copy of a live log that has another live name, and has lines of its own added, is a log of its own, and all of it lands.
 - On a disk with no times of birth, a live file that has a deleted log's inode and starts with all that it held is taken for that log renamed, with a `lookalike` gap if it's short.
 - The first run archives all the rotated files that are there already.
+- Files that are new to the follower are put in order by their times, their names and their births, any two of which outvote the third. So if a controller goes round a ring of live names and truncates each in turn, a first run may take them in the order of their names. After that, they land in order.
 - Records are committed every half second.
 - After a crash, the archive's last batch is cut off and written again with the same bytes, which `tail -f` may report as a truncation.
 - The follower refuses to start if the archive's size doesn't match its place, or if the place is damaged. So the archive itself can't be rotated.

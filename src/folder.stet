@@ -5,6 +5,7 @@
 import io
 import ./log_file { LogFile }
 import ./names
+import ./place { History }
 import ./removals { Departure, Removals }
 
 // `files` is oldest first, and includes deleted ones that are still open.
@@ -68,6 +69,20 @@ pub fn Folder.look(edit self) {
   }
 
   @sort()
+}
+
+// A controller may go round a ring of live names, and truncate each file when its turn comes again.
+pub fn Folder.note_reuse(edit self, history: History) {
+  var has_any = false
+  for edit file in @files {
+    if not file.is_current() { continue }
+    earlier = history.last_held_by(file.id) else continue
+    if file.starts_with(earlier.archived) { continue }
+    file.mark_reused()
+    has_any = true
+  }
+
+  if has_any { @sort() }
 }
 
 // Returns one entry for each file, and whether its name is live. A file with several names goes by

@@ -23,6 +23,8 @@ pub type LogFile {
   // Whether it has turned up since the last view that was confirmed.
   pub readonly is_new: Bool = true,
   pub readonly id: FileId,
+  // Whether it held another log before this one, so that its birth doesn't date this one.
+  is_reused: Bool = false,
   // Whether it's compressed, and is incomplete, damaged or in an unknown format. Its size is
   // then 0.
   pub readonly is_unreadable: Bool = false,
@@ -95,6 +97,8 @@ pub fn LogFile.found_at(edit self, listed: io.WalkEntry, is_live: Bool) {
 pub fn LogFile.mark_deleted(edit self, last_listing: Frozen<List<FileId>>) {
   (@is_deleted, @last_listing, @changed_at) = (true, last_listing, Clock.monotonic())
 }
+
+pub fn LogFile.mark_reused(edit self) { @is_reused = true }
 
 // Returns none unless both are deleted rotations, and were listed together when this one last was.
 pub fn LogFile.was_listed_before(self, other: LogFile) -> Bool? {
@@ -194,7 +198,7 @@ pub fn LogFile.age(self) -> names.Age {
     is_deleted: @is_deleted,
     is_compressed: @is_compressed(),
     modified: @stat.modified,
-    born: @id.born,
+    born: if @is_reused { none } else { @id.born },
   }
 }
 

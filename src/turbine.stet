@@ -44,6 +44,7 @@ pub fn Turbine.advance(edit self, archive: Archive) -> Progress {
 
   if is_compressing { return Progress { batch: [], history, status: :waiting } }
 
+  @folder.note_reuse(history)
   trail = Trail { archive, tag }
   var matching = Matching.new(history, trail, edit @folder.files, @tuning)
   @folder.removals.see_compressed(edit @folder.files)
