@@ -150,6 +150,16 @@ test "a new log waits while the renamed one's writer finishes, but not for ever"
   expect follower.pass() == "late"
 }
 
+test "a new dated log waits while the old one's writer finishes" with FileInfo = Births {} {
+  append("wt-01.log", "B\n")
+  var follower = Follower { turbine: new_turbine(), archive: Archive.open("out") }
+  writer = io.open_to_write("farm/T1/wt-01.log")
+  append("wt-02.log", "B\nb\n")
+  expect follower.pass() == "B"
+  writer.add("a\n")
+  expect follower.settle() == "a B b"
+}
+
 test "a file with two names doesn't hold up the next log for ever" with FileInfo = Births {} {
   var follower = following("B\na\n")
   _writer = io.open_to_write("farm/T1/wt.log")
