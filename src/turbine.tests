@@ -160,6 +160,55 @@ test "a new dated log waits while the old one's writer finishes" with FileInfo =
   expect follower.settle() == "a B b"
 }
 
+type Handover = renamed | renamed_to_dated | deleted | dated
+type Delay = Int where 0 <= it <= 4
+
+test "a late writer's lines come before the next log's, however that one took over" (
+  handover: Handover,
+  is_next_made_early: Bool,
+  delays: (Delay, Delay),
+) with FileInfo = Births {} {
+  (first, next) = if handover is :dated { ("wt-01.log", "wt-02.log") } else { ("wt.log", "wt.log") }
+  append(first, "B\n")
+  var follower = Follower { turbine: new_turbine(), archive: Archive.open("out") }
+  writer = io.open_to_write(path(first))
+  var added = follower.settle()
+  match handover {
+    :renamed => rename(first, "wt.log.1")
+    :renamed_to_dated => rename(first, "wt-01.log")
+    :deleted => delete(first)
+    :dated => {}
+  }
+
+  append(next, "")
+  if is_next_made_early { added.add(follower.settle()) }
+  writer.add("a\n")
+  append(next, "B\nd\n")
+  for (line, delay) in [("b", delays.0), ("c", delays.1)] {
+    added.add(" " + follower.passes(1, Duration.from_seconds(delay)))
+    writer.add("{line}\n")
+  }
+
+  expect "{added} {follower.settle()}".words().list().join(" ") == "B a b c B d"
+}
+
+test "a live log that never goes quiet doesn't hold up one with a later number for ever"
+    with FileInfo = Births {} {
+  append("can1.log", "")
+  append("can2.log", "b\n")
+  var follower = Follower { turbine: new_turbine(), archive: Archive.open("out") }, added = ""
+  writer = io.open_to_write(path("can1.log"))
+  for _ in 0..12 {
+    writer.add("a\n")
+    added.add(follower.passes(1, 1s))
+  }
+
+  expect added.count("b") == 1
+  append("can2.log", "c\n")
+  writer.add("a\n")
+  expect follower.pass() == "a c"
+}
+
 test "a file with two names doesn't hold up the next log for ever" with FileInfo = Births {} {
   var follower = following("B\na\n")
   _writer = io.open_to_write("farm/T1/wt.log")
