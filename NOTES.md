@@ -17,7 +17,7 @@
 
 ## Other rules
 - A restart isn't admitted as a gap, though two kinds of loss leave no trace if the follower doesn't see them happen. One is a log that's truncated with no copy kept, when it had only been seen with its banner. The other is a log that's created and deleted whole, while the log before it survives and the files' numbers have no hole.
-- While two files of a series are being written, the older one goes first. The newer one only waits until the old one has been quiet for `--linger`. Later lines in the old file still land, as they arrive. Another series doesn't wait for it.
+- While two files of a series are being written, the older one goes first. The newer one only waits until the old one has been quiet for `--linger`, and for at most twice that if the old one still has a live name. Later lines in the old file still land, as they arrive. Another series doesn't wait for it.
 - Two files with more than `--banner-bytes` in common at their start are one log. Below that, inodes, births and names decide. So a short live log that's replaced by a copy of itself, or that loses its end in a power cut, counts as a new log and is archived again. So may a short backup that the follower only finds once its log has been rotated.
 - A copy of a live log that has another live name, and has lines of its own added, is a log of its own, and all of it lands.
 - On a disk with no times of birth, a live file that has a deleted log's inode and starts with all that it held is taken for that log renamed, with a `lookalike` gap if it's short.

@@ -35,6 +35,8 @@ pub type LogFile {
   changed_at: MonotonicTime,
   // When the follower first saw it, or last saw it truncated.
   first_seen: MonotonicTime,
+  // When the follower first found that a newer log had begun, since it was last truncated.
+  superseded_at: MonotonicTime? = none,
   path: Path,
   stat: io.Stat,
   // An open file can still be read after it's deleted.
@@ -127,7 +129,7 @@ pub fn LogFile.refresh(edit self) {
   stat = @handle?.stat() else return
   if not @is_intact() {
     @forget_contents()
-    @first_seen = Clock.monotonic()
+    (@first_seen, @superseded_at) = (Clock.monotonic(), none)
   } else if stat == @stat {
     return
   } else if stat.size <= @stat.size {
@@ -184,6 +186,13 @@ pub fn LogFile.is_quiet(self, linger: Duration) -> Bool {
 
 pub fn LogFile.is_familiar(self, linger: Duration) -> Bool {
   Clock.monotonic() - @first_seen >= linger
+}
+
+// Notes that a newer log has begun, and returns how long that has been known.
+pub fn LogFile.note_superseded(edit self) -> Duration {
+  since = @superseded_at else Clock.monotonic()
+  @superseded_at = since
+  Clock.monotonic() - since
 }
 
 // Returns none if Linux won't say, as for another user's file, or one that has no name.

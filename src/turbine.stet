@@ -182,7 +182,10 @@ fn Pass.read_log(
   has_writer = if log.is_copy { false } else { file.has_writer() }
   match ending(has_writer, file.is_quiet(@linger)) {
     :finish => @finish(edit log, edit file)
-    :hold_newer_logs => if file.is_deleted or not file.is_live { return :waiting }
+    :hold_newer_logs => {
+      // One that keeps a live name, and goes on and on, is written side by side with the next.
+      if not file.is_current() or file.note_superseded() < @linger * 2 { return :waiting }
+    }
     :leave_open => {}
   }
 
