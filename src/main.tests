@@ -84,6 +84,35 @@ test "a turbine that can't be read is reported, and doesn't stop the others" {
   })
 }
 
+// Something that a follower waits for, and that may never end.
+type Endless = copying | compressing
+
+test "a single run ends whatever it's kept waiting for, and the next one has the rest" {
+  on_farm(() => {
+    endless = each(Endless.all)
+    written = "a\n".repeat(100)
+    (name, contents): (Str, List<u8>) = match endless {
+      :copying => ("wt.log.bak", copy written.bytes)
+      :compressing => ("wt.log.1.gz", gzip.compress(List.filled_by(200, at => "{at}\n").join("")))
+    }
+
+    write_file("farm/T2/wt.log", "z\n")
+    append("wt.log", written)
+    append(name, contents[..10])
+    follower = start_command("farm out --once --banner-bytes 2")
+    for at in 10..110 {
+      wait(1s)
+      append(name, contents[at..at + 1])
+    }
+
+    expect follower.wait_for_exit(0s) == 1 and follower.stderr().contains("gave up on turbine T1")
+    expect archived().contains("z")
+    append(name, contents[110..])
+    expect gather() == CommandResult {}
+    expect archived().words().filter(word => word == "a").size == 100
+  })
+}
+
 test "a turbine's name can't end a field or a record" {
   on_farm(() => {
     write_file("farm/T\t1\n/wt.log", "a\n")
