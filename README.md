@@ -18,7 +18,7 @@ Each folder in the farm is a turbine. Its live log is named `SOMETHING.log`, and
 | `--linger 5s` | How long a rotated file has to be quiet before the next log is read, unless Linux says that its writer has closed it |
 | `--banner-bytes 65536` | The most bytes that two different logs can start with in common. If lines have timestamps, set it to the banner's size plus one line, and fewer files are in doubt |
 
-It exits with 0 when it's done or told to stop, 2 for a wrong command line, and 1 for any other failure, such as a second follower, a full disk or, with `--once`, a turbine that it couldn't read.
+It exits with 0 when it's done or told to stop, 2 for a wrong command line, and 1 for any other failure, such as a second follower, a full disk or, with `--once`, a turbine that it couldn't read, or whose rotation still hadn't ended after a minute and four times `--linger`.
 
 ## Several logs in one folder
 

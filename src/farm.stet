@@ -18,6 +18,9 @@ const pause = 25ms
 // write, such as one from another machine, or to a deleted file.
 const sweep_interval = 500ms
 
+// How long a single run waits for rotations to end, besides the few lingers that any may take.
+const extra_patience = 1m
+
 pub type Farm {
   top: Path,
   tuning: Tuning,
@@ -35,12 +38,21 @@ pub fn Farm.new(top: Path, take archive: Archive, tuning: Tuning) -> Farm {
   Farm { top, tuning, archive }
 }
 
-// Gathers what's there now. Returns false if some turbine couldn't be read.
+// Gathers what's there now. Returns false if some turbine couldn't be read, or kept it waiting.
 pub fn Farm.catch_up(edit self) -> Bool {
   @sweep()
-  while not (@due.is_empty() or tasks.is_canceled()) { @run_round() }
+
+  // Only the rests count, so a backlog takes as long as it needs.
+  var patience = extra_patience + @tuning.linger * 4
+  while not (@due.is_empty() or tasks.is_canceled()) and patience > 0s { patience -= @run_round() }
+
   @close()
-  @troubles.is_empty()
+  if patience > 0s { return @troubles.is_empty() }
+  for name in @due {
+    Log.line("follower: gave up on turbine {name}, whose rotation doesn't end")
+  }
+
+  @troubles.is_empty() and @due.is_empty()
 }
 
 // Gathers lines as they're written, until the task is canceled.
@@ -50,7 +62,7 @@ pub fn Farm.follow(edit self) {
     next_sweep = Clock.monotonic() + sweep_interval
     while Clock.monotonic() < next_sweep and not tasks.is_canceled() {
       @note(watcher.Inbox.drain())
-      @run_round()
+      _ = @run_round()
     }
 
     @commit()
@@ -99,10 +111,11 @@ fn Farm.sweep(edit self) {
   }
 }
 
-fn Farm.run_round(edit self) {
+// Returns how long it rested.
+fn Farm.run_round(edit self) -> Duration {
   var is_behind = false
   for name in replace(edit @due, Set()) {
-    if tasks.is_canceled() { return }
+    if tasks.is_canceled() { return 0s }
     @note(watcher.Inbox.drain())  // A round can be long, and a look goes by the reports so far.
     status = @visit(name)
     if status is not :caught_up { @due.add(name) }
@@ -110,7 +123,9 @@ fn Farm.run_round(edit self) {
     if @archive.batch.size >= batch_size { @commit() }
   }
 
-  if not is_behind { _ = tasks.sleep(pause) }
+  if is_behind { return 0s }
+  _ = tasks.sleep(pause)
+  pause
 }
 
 // One turbine's trouble doesn't stop the others.
