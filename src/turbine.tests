@@ -495,6 +495,17 @@ test "no other compressed format is passed off as lines" with FileInfo = Births 
   expect follower.settle() == "<unreadable>"
 }
 
+test "a tar of a log isn't passed off as more lines" with FileInfo = Births {} {
+  var follower = following("B\na\nb\n")
+  rename("wt.log", "wt.log.1")
+  append("wt.log", "B\n")
+  expect follower.settle() == "B"
+  header = "wt.log.1".pad_end(257, '\0') + "ustar  ".pad_end(255, '\0')
+  append("wt.log.1.tar.gz", gzip.compress(header + "B\na\nb\n".pad_end(1536, '\0')))
+  delete("wt.log.1")
+  expect follower.settle() == "<unreadable>"
+}
+
 test "a hole in the rotated files' numbers is admitted as a gap" with FileInfo = Births {} {
   var follower = following("B\na\n")
   follower.restart()
