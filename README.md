@@ -45,7 +45,7 @@ A `line` is a complete line, byte for byte. A `fragment` is the last line of a f
 | `copied` | A log's end is only known from a copy, so anything written after the copy was made is gone. Every copy-and-truncate has one |
 | `missed` | A whole log may have come and gone unseen |
 | `lookalike` | A short file was taken for one already read, but may be another log that starts alike |
-| `unreadable` | A compressed file is damaged, or isn't gzip |
+| `unreadable` | A compressed file is damaged, or is anything but one log in gzip, such as a tar |
 
 A file is known by its inode, its time of birth and a CRC-64 of all that has been read from it. NOTES.md lists the cases that those can't settle.
 

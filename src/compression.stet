@@ -7,7 +7,9 @@ const chunk_size = 256 << 10
 pub type Format = plain | gzip | unsupported
 
 // How many of a file's first bytes `format_of` needs.
-pub const magic_size = 6
+pub const magic_size = tar_magic_at + 8
+
+const tar_magic_at = 257
 
 pub fn format_of(start: [u8]) -> Format {
   match start {
@@ -15,10 +17,20 @@ pub fn format_of(start: [u8]) -> Format {
     [0xfd, '7', 'z', 'X', 'Z', ..] => :unsupported
     ['B', 'Z', 'h', _, '1', 'A', ..] => :unsupported
     ['P', 'K', 3, 4, ..] => :unsupported
-    [0x28, 0xb5, 0x2f, 0xfd, ..] => :unsupported  // zstd
-    [0x04, 0x22, 0x4d, 0x18, ..] => :unsupported  // lz4
-    else => :plain
+    [0x28, 0xb5, 0x2f, 0xfd, ..] => :unsupported                                 // zstd
+    [0x04, 0x22, 0x4d, 0x18, ..] | [0x02, 0x21, 0x4c, 0x18, ..] => :unsupported  // lz4
+    [0x5d, 0, 0, ..] => :unsupported                                             // lzma
+    [0x1f, 0x9d, ..] => :unsupported                                             // compress
+    ['L', 'Z', 'I', 'P', 1, ..] => :unsupported
+    [0x89, 'L', 'Z', 'O', ..] => :unsupported
+    ['7', 'z', 0xbc, 0xaf, ..] => :unsupported
+    else => if is_tar(start) { :unsupported } else { :plain }
   }
+}
+
+fn is_tar(start: [u8]) -> Bool {
+  magic = start.slice(tar_magic_at, magic_size) else return false
+  magic.starts_with("ustar\0") or magic.starts_with("ustar  \0")
 }
 
 // A position in a gzip file. It keeps the latest chunk, and has to start over to go further back.
@@ -27,12 +39,14 @@ pub type Unpacker {
   stored_at: Size = 0,
   chunk: List<u8> = [],
   chunk_at: Size = 0,
+  // Enough of the first bytes to tell their own format.
+  start: List<u8> = [],
 }
 
 pub fn Unpacker.new() -> Unpacker { Unpacker { decoder: gzip.Decompressor.new(:gzip) } }
 
-// Returns the unpacked size, or none if the file is incomplete or damaged. If the file grows, the
-// next call carries on from here.
+// Returns the unpacked size, or none if the file is incomplete or damaged, or holds another packed
+// file. If the file grows, the next call carries on from here.
 pub fn Unpacker.measure(edit self, file: io.File) -> Size? {
   {
     while @next_chunk(file) {}
@@ -41,7 +55,7 @@ pub fn Unpacker.measure(edit self, file: io.File) -> Size? {
     return none
   }
 
-  @chunk_at
+  if format_of(@start) is :plain { @chunk_at } else { none }
 }
 
 // Returns some of the bytes from `at` to `end`, which is within the size that was measured.
@@ -59,6 +73,7 @@ fn Unpacker.next_chunk(edit self, file: io.File) -> Bool {
   @chunk_at += replace(edit @chunk, []).size
   loop {
     @chunk = @decoder.read(chunk_size)
+    @start.extend(@chunk.first_items(magic_size - @start.size))
     if not @chunk.is_empty() { return true }
     @decoder.push(file.next_at(edit @stored_at) else return false)
   }
