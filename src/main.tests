@@ -247,6 +247,17 @@ test "a link to a turbine's folder isn't a second turbine" {
   })
 }
 
+test "nor is a link that's left in place of a turbine's folder" {
+  on_farm(() => {
+    append("wt.log", "a\n")
+    expect gather().exit_code == 0
+    io.rename("farm/T1", "farm/T2")
+    file_details.make_symlink("T2", "farm/T1")
+    write_file("farm/T2/wt.log.1", "z\n")
+    expect gather().stderr.contains("ignoring T1") and archived().count("z") == 1
+  })
+}
+
 test "a rotation can come between any two of the follower's file operations" {
   on_farm(() => {
     append("wt.log", "B\na\n")
