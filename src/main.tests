@@ -258,6 +258,26 @@ test "nor is a link that's left in place of a turbine's folder" {
   })
 }
 
+type StandIn = nothing | file | link_inside | link_outside | broken_link
+
+test "a turbine whose folder has gone is ended alike, whatever has its name now" {
+  on_farm(() => {
+    append("wt.log", "a\n")
+    expect gather().exit_code == 0
+    io.rename("farm/T1", "farm/.old")
+    write_file("elsewhere/wt.log", "b\n")
+    match each(StandIn.all) {
+      :nothing => {}
+      :file => write_file("farm/T1", "b\n")
+      :link_inside => file_details.make_symlink(".old", "farm/T1")
+      :link_outside => file_details.make_symlink("../elsewhere", "farm/T1")
+      :broken_link => file_details.make_symlink("nowhere", "farm/T1")
+    }
+
+    expect gather().exit_code == 0 and archived() == "a <lost>"
+  })
+}
+
 test "a rotation can come between any two of the follower's file operations" {
   on_farm(() => {
     append("wt.log", "B\na\n")
