@@ -2,6 +2,7 @@
 //
 // A caller looks, works on the files, and then confirms that no rotation came in between. If one
 // did, some call fails with `changed`, and the caller throws its work away and looks again.
+import file_details
 import io
 import ./log_file { LogFile }
 import ./names
@@ -177,6 +178,7 @@ fn identities(listing: [io.WalkEntry]) -> List<(Text, Identity)> {
 // This includes symbolic links, which aren't read, since the kernel reports their removals too.
 // A folder that has gone has no logs, though the deleted ones may still have lines to read.
 fn list_logs(path: Path) -> List<io.WalkEntry> {
+  if file_details.metadata(path, follow: false)?.kind != :folder { return [] }
   entries = io.walk(
     path,
     below => not names.is_hidden(below),
