@@ -26,9 +26,15 @@ pub fn Folder.look(edit self) {
   found = name_each_once(@listing)
 
   // A closed file seems to have gone, and another to have come, once it has been written to.
-  var closed = List<Departure>()
+  var known = Set<Identity>(), closed = List<Departure>()
   for edit file in @files {
-    if file.is_deleted or found.any(((entry, _)) => file.is_same(entry)) { continue }
+    if found.get(identity(file.stat)) is some((entry, is_live)) and file.is_same(entry) {
+      file.found_at(entry, is_live)
+      known.add(identity(file.stat))
+      continue
+    }
+
+    if file.is_deleted { continue }
     file.mark_deleted(last_listing)
     @removals.see(file)
     if not file.is_open() { closed.push(Departure.of(file)) }
@@ -36,17 +42,14 @@ pub fn Folder.look(edit self) {
 
   @files.retain(file => file.is_open() or not file.is_deleted)
 
-  for (entry, is_live) in found {
-    if edit @files.first_where(file => file.is_same(entry)) is some(known) {
-      known.found_at(entry, is_live)
-    } else {
-      file = LogFile.open(entry, is_live)
-      if closed.first_where(gone => file.continues(gone.file, gone.tail)) is some(gone) {
-        @removals.unsee(gone)
-      }
-
-      @files.push(file)
+  for key, (entry, is_live) in found {
+    if known.has(key) { continue }
+    file = LogFile.open(entry, is_live)
+    if closed.first_where(gone => file.continues(gone.file, gone.tail)) is some(gone) {
+      @removals.unsee(gone)
     }
+
+    @files.push(file)
   }
 
   @removals.passers.see(@listing.map(entry => entry.name))
@@ -75,9 +78,10 @@ pub fn Folder.look(edit self) {
 // A controller may go round a ring of live names, and truncate each file when its turn comes again.
 pub fn Folder.note_reuse(edit self, history: History) {
   var has_any = false
+  last_held = history.last_held()
   for edit file in @files {
     if not file.is_current() { continue }
-    earlier = history.last_held_by(file.id) else continue
+    earlier = history.logs[last_held.get(file.id) else continue]
     if file.starts_with(earlier.archived) { continue }
     file.mark_reused()
     has_any = true
@@ -88,27 +92,27 @@ pub fn Folder.note_reuse(edit self, history: History) {
 
 // Returns one entry for each file, and whether its name is live. A file with several names goes by
 // a live one, or else by one that isn't in a subfolder.
-fn name_each_once(listing: [io.WalkEntry]) -> List<(io.WalkEntry, Bool)> {
+fn name_each_once(listing: [io.WalkEntry]) -> Map<Identity, (io.WalkEntry, Bool)> {
   files = listing.filter(entry => entry.stat.kind is :file)
-  all_names = files.map(entry => entry.name)
+  all_names = Set.of(files.map(entry => copy entry.name))
   var all = files.map(entry => (entry, names.is_live(entry.name, all_names)))
   all.sort_by(((entry, is_live)) => (is_live, not entry.name.contains("/")))
-  Map.of(all, named => (identity(named.0), named)).values()
+  Map.of(all, named => (identity(named.0.stat), named))
 }
 
 // Returns the names that have gone, apart from each file's last. A renamed one hasn't gone.
 fn removed_links(before: [io.WalkEntry], after: [io.WalkEntry]) -> List<Text> {
   var names_left = Map<Identity, Int>()
-  for entry in after { names_left.increment(identity(entry)) }
+  for entry in after { names_left.increment(identity(entry.stat)) }
   for entry in before {
-    if entry.stat.kind is :file { _ = names_left.get_or_insert(identity(entry), 1) }
+    if entry.stat.kind is :file { _ = names_left.get_or_insert(identity(entry.stat), 1) }
   }
 
   // The names that are still there account for themselves first.
   unchanged = Set.of(identities(after))
   var removed = List<Text>()
-  for entry in before.sorted_by(entry => not unchanged.has((entry.name, identity(entry)))) {
-    edit left = names_left.get_or_insert(identity(entry), 0)
+  for entry in before.sorted_by(entry => not unchanged.has((entry.name, identity(entry.stat)))) {
+    edit left = names_left.get_or_insert(identity(entry.stat), 0)
     if left > 0 { left -= 1 } else { removed.push(entry.name) }
   }
 
@@ -165,14 +169,13 @@ pub fn Folder.confirm(edit self) {
 // A symbolic link can't be held open, so only its time tells it from the next one with its inode.
 data Identity { device: Int, inode: Int, linked_at: Int? }
 
-fn identity(entry: io.WalkEntry) -> Identity {
-  stat = entry.stat
+fn identity(stat: io.Stat) -> Identity {
   linked_at: Int? = if stat.kind is :link { stat.modified.to_nanos() } else { none }
   Identity { device: stat.device, inode: stat.inode, linked_at }
 }
 
 fn identities(listing: [io.WalkEntry]) -> List<(Text, Identity)> {
-  listing.map(entry => (entry.name, identity(entry)))
+  listing.map(entry => (entry.name, identity(entry.stat)))
 }
 
 // This includes symbolic links, which aren't read, since the kernel reports their removals too.

@@ -38,7 +38,7 @@ pub type LogFile {
   // When the follower first found that a newer log had begun, since it was last truncated.
   superseded_at: MonotonicTime? = none,
   path: Path,
-  stat: io.Stat,
+  pub readonly stat: io.Stat,
   // An open file can still be read after it's deleted.
   handle: io.File?,
   format: Format = :plain,
@@ -80,7 +80,7 @@ fn open_same(path: Path, expected: io.Stat) -> io.File {
 // Once a file is closed, another can get its inode, so then any difference makes it a new one.
 pub fn LogFile.is_same(self, listed: io.WalkEntry) -> Bool {
   if @is_open() { return @stat.is_same_file(listed.stat) }
-  @stat == listed.stat and (listed.name == @name or not names.is_live(listed.name, []))
+  @stat == listed.stat and (listed.name == @name or not names.may_be_live(listed.name))
 }
 
 // Whether this is a file that was closed with this tail, and not another that has its inode.

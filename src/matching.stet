@@ -23,6 +23,10 @@ pub type Matching {
   pub history: History,
   // The position of each log's file, by the log's number.
   pub readonly holders: Map<Int, Size> = Map(),
+  // The other way round: the number of each file's log, by the file's position.
+  held: Map<Size, Int> = Map(),
+  // The positions of the files that have live names now.
+  current: List<Size>,
   // Whether a copy may still be in the making, or a rotation under way.
   pub readonly is_unsettled: Bool = false,
   // The position and the series of each new log that has to wait for a rotation to end.
@@ -44,12 +48,14 @@ pub fn Matching.new(
   unfinished = history.logs.filter(log => log.whole is none)
   var matching = Matching {
     history: History { ..history, spares: [] },
+    current: List.filled_by(files.size, at => Size(at)).filter(at => files[at].is_current()),
     missing_spares: history.spares,
     active: Set.of(unfinished.filter_map(log => log.series)),
     tuning,
   }
 
-  for at, edit file in files { matching.recognize(edit file, at) }
+  last_held = history.last_held()
+  for at, edit file in files { matching.recognize(edit file, at, last_held.get(file.id)) }
   for at, file in files {
     if file.is_live and not matching.is_known(files, at) { matching.active.add(file.series) }
   }
@@ -63,7 +69,13 @@ pub fn Matching.new(
 }
 
 pub fn Matching.log_in(self, at: Size) -> read Generation? {
-  @history.logs.first_where(log => @holders.get(log.number) == at)
+  number = try @held.get(at)
+  @history.logs[@history.logs.partition_point(log => log.number < number)]
+}
+
+fn Matching.set_holder(edit self, number: Int, at: Size) {
+  if @holders.get(number) is some(former) { _ = @held.swap_remove(former) }
+  (@holders[number], @held[at]) = (at, number)
 }
 
 // Returns the series of each file that has just gone with nothing left to read.
@@ -76,7 +88,7 @@ pub fn Matching.cleared_since(self, before: History) -> List<Text> {
 }
 
 fn Matching.is_known(self, files: [LogFile], at: Size) -> Bool {
-  @log_in(at) is not none or @history.spares.any(spare => spare.file == files[at].id)
+  @held.has(at) or @history.spares.any(spare => spare.file == files[at].id)
 }
 
 fn Matching.is_past_banner(self, size: Size) -> Bool { size > @tuning.banner_size }
@@ -98,18 +110,18 @@ fn Matching.any_later<E>(self, log: Generation, matches: fn(Size) -> Bool fails 
 }
 
 // A file is still what it was only if both its identity and its contents say so.
-fn Matching.recognize(edit self, edit file: LogFile, at: Size) {
+fn Matching.recognize(edit self, edit file: LogFile, at: Size, last_held: Size?) {
   if @missing_spares.find_where(spare => spare.file == file.id) is some(index)
       and @keep_spare(index, edit file) {
     return
   }
 
-  log = @history.last_held_by(file.id) else return
+  log = @history.logs[last_held else return]
 
   // Nobody appends to a copy, but the next rotation may write another log over it.
   if log.is_copy and file.tail != log.seen { return }
   if may_be_reborn(log, file, @tuning) and not @is_still_live(log, file) { return }
-  if file.starts_with(log.archived) { @holders[log.number] = at }
+  if file.starts_with(log.archived) { @set_holder(log.number, at) }
 }
 
 fn Matching.is_still_live(self, log: Generation, file: LogFile) -> Bool {
@@ -155,7 +167,7 @@ fn Matching.identify(edit self, trail: Trail, edit files: [LogFile], at: Size) {
   if @find_moved(edit files, at) is some(index) {
     // A log that went from under its live name may have been truncated since this copy was made.
     log = @history.logs[index]
-    if log.was_deleted and names.is_live(log.name, []) {
+    if log.was_deleted and names.may_be_live(log.name) {
       return @continue_in(index, edit files, at)
     }
 
@@ -291,8 +303,8 @@ fn Matching.may_be_copy(self, files: [LogFile], at: Size, original: Size) -> Boo
     return not file.predates(files[original])
   }
 
-  if files.any(live => @is_live_for(live, file)) {
-    return not files.any(live => @is_live_for(live, file) and file.predates(live))
+  if @any_live_for(file, files, _ => true) {
+    return not @any_live_for(file, files, live => file.predates(live))
   }
 
   // The live file has just been renamed, and the next one isn't there yet.
@@ -312,9 +324,14 @@ fn may_be_compressed_from(files: [LogFile], at: Size, original: Size) -> Bool {
   file.is_compressed() and follows_plain and file.size == plain.size
 }
 
-// Whether `live` is being written in a series that the rotated `file` may be from.
-fn Matching.is_live_for(self, live: LogFile, file: LogFile) -> Bool {
-  live.is_current() and @may_belong(file, live.series)
+// Whether `matches` is true of any live file in a series that the rotated `file` may be from.
+fn Matching.any_live_for(
+  self,
+  file: LogFile,
+  files: [LogFile],
+  matches: fn(LogFile) -> Bool,
+) -> Bool {
+  @current.any(at => @may_belong(file, files[at].series) and matches(files[at]))
 }
 
 fn is_prefix(edit files: [LogFile], short: Size, long: Size) -> Bool {
@@ -432,11 +449,10 @@ fn Matching.may_take_over(
 
   // The live file only seems to hold the log still, if it was truncated and has a new banner. If
   // it has been renamed since, the copy is among the files before it.
-  may_be_truncated = files[holder].is_current() or not files[holder].still_has(log.seen)
-  is_rotation = may_be_truncated
-    and (at < holder or files[holder].is_live or files[holder].is_deleted)
-    and @may_hold(files[at], log)
+  is_rotation = (at < holder or files[holder].is_live or files[holder].is_deleted)
     and not (files[at].is_live or files[at].predates(files[holder]))
+    and @may_hold(files[at], log)
+    and (files[holder].is_current() or not files[holder].still_has(log.seen))
   if not (is_rotation or @is_past_banner(log.archived.size)) { return false }
   if not is_prefix(edit files, holder, at) { return is_rotation }
 
@@ -475,7 +491,7 @@ fn Matching.hand_over(edit self, index: Size, files: [LogFile], at: Size) {
     (log.file, log.seen, log.is_copy) = (file.id, file.tail, not file.is_live)
   }
 
-  @holders[log.number] = at
+  @set_holder(log.number, at)
 }
 
 fn Matching.begin_log(edit self, trail: Trail, edit files: [LogFile], at: Size) {
@@ -507,7 +523,7 @@ fn Matching.begin_log(edit self, trail: Trail, edit files: [LogFile], at: Size) 
     series,
   })
 
-  @holders[@history.last_number] = at
+  @set_holder(@history.last_number, at)
 }
 
 // A rotated file can't be the next log in a series whose latest log is still live.
@@ -530,10 +546,11 @@ fn Matching.is_in_place(self, series: Text, files: [LogFile]) -> Bool {
 // Returns what this file has kept of a log that has lost its end, as one may in a power cut.
 fn Matching.find_remnant(self, trail: Trail, edit file: LogFile) -> Fingerprint {
   var longest = Fingerprint {}
-  last_held = @history.last_held_by(file.id)?.number
-  for log in @history.logs {
-    if @holders.has(log.number) and log.number != last_held { continue }
-    if not @is_past_banner(min(file.size, log.archived.size)) { continue }
+  if not @is_past_banner(file.size) { return longest }
+  last_held = @history.last_held()
+  for index, log in @history.logs {
+    if @holders.has(log.number) and last_held.get(file.id) != index { continue }
+    if not @is_past_banner(log.archived.size) { continue }
     kept = trail.overlap(log, edit file).lines
     if @is_past_banner(kept.size) and kept.size > longest.size { longest = kept }
   }
@@ -599,10 +616,9 @@ fn Matching.is_taken_for_copy(self, files: [LogFile], at: Size) -> Bool {
   if file.is_compressed() or file.id.born is none { return true }
 
   // The file that it was copied from may have been renamed since.
-  files.any(live => @is_live_for(live, file) and live.predates(file))
-    or files[at + 1..].any(newer => {
-      newer.series == file.series and not newer.is_compressed() and newer.predates(file)
-    })
+  @any_live_for(file, files, live => live.predates(file)) or files[at + 1..].any(newer => {
+    newer.series == file.series and not newer.is_compressed() and newer.predates(file)
+  })
 }
 
 fn Matching.note_sightings(edit self, files: [LogFile], archive_end: Size) {

@@ -17,12 +17,20 @@ pub fn is_hidden(name: Str) -> Bool {
 
 pub fn is_log(name: Str) -> Bool { base_name(name).contains(extension) and not is_hidden(name) }
 
+// Whether a controller could write to this name, whatever else is in its folder.
+pub fn may_be_live(name: Str) -> Bool { name.ends_with(extension) and not name.contains("/") }
+
 // Whether a controller would write to this name, as opposed to rotating a log to it. wt-7.log is
 // such a name, unless there's a wt.log among the `others`.
-pub fn is_live(name: Str, others: [Text]) -> Bool {
-  name.ends_with(extension)
-    and not name.contains("/")
-    and not others.any(other => is_stamped(name, other))
+pub fn is_live(name: Str, others: Set<Text>) -> Bool {
+  if not may_be_live(name) { return false }
+  for at, byte in name.bytes {
+    if not separators.has(byte) { continue }
+    original = "{name[..at]}{extension}"
+    if original != name and others.has(original) { return false }
+  }
+
+  true
 }
 
 fn is_stamped(name: Str, original: Str) -> Bool {

@@ -9,8 +9,18 @@ test is_log {
 
 test "a rotated name isn't live, wherever its stamp is" {
   all: List<Text> = ["wt.log", "wt.log.1", "wt.1.log", "wt-20270106.log", "old/wt.log"]
-  expect all.filter(name => is_live(name, all)) == ["wt.log"]
-  expect is_live("wt-7.log", ["wt-7.log", "wt-7.log.1"])
+  expect all.filter(name => is_live(name, Set.of(all))) == ["wt.log"]
+  expect is_live("wt-7.log", Set.of(["wt-7.log", "wt-7.log.1"]))
+}
+
+type Piece = Int where 0 <= it < 8
+
+test "a name is live just if it's stamped from no other" (spellings: List<[Piece; 3]>) {
+  pieces: List<Text> = ["", "wt", "ø", "7", ".", "-", "_", ".log"]
+  all = spellings.map(spelling => spelling.map(at => pieces[at]).join("") + ".log")
+  for name in all {
+    expect is_live(name, Set.of(all)) == not all.any(other => is_stamped(name, other))
+  }
 }
 
 test "a log's rotations and dated successors are in its series" {

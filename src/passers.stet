@@ -39,7 +39,7 @@ fn Passers.overwrite(edit self, name: Str, passer: Passer?) {
 fn Passers.arrive(edit self, name: Str, take passer: Passer) {
   if not names.is_log(name) {
     @lose(replace(edit passer, Passer {}))
-  } else if names.is_live(name, []) {
+  } else if names.may_be_live(name) {
     passer.series = passer.series else names.series(name)
   } else if passer.series is none and name.ends_with(".gz") {
     // A log that's gzipped lives on in the new file.

@@ -97,7 +97,7 @@ pub History is Bytes {
 
   fn upgrade(take old: HistoryV1) -> History {
     named = old.logs.map(log => Generation { ..log, series: names.series(log.name) })
-    all_names = named.map(log => log.name)
+    all_names = Set.of(named.map(log => copy log.name))
     var logs = copy named
     for edit log in logs {
       is_live = names.is_live(log.name, all_names) and not log.is_copy
@@ -109,10 +109,16 @@ pub History is Bytes {
   }
 }
 
-// A file that's truncated holds many logs in turn. So does a reused inode, and not in their order.
-pub fn History.last_held_by(self, file: FileId) -> read Generation? {
-  @logs.last_where(log => log.file == file and log.gone_since is none)
-    else @logs.last_where(log => log.file == file)
+// Returns the position of the log that each file last held. A file that's truncated holds many logs
+// in turn. So does a reused inode, and not in their order.
+pub fn History.last_held(self) -> Map<FileId, Size> {
+  var held = Map<FileId, Size>()
+  for index, log in @logs {
+    is_taken = held.get(log.file) is some(other) and @logs[other].gone_since is none
+    if log.gone_since is none or not is_taken { held[log.file] = index }
+  }
+
+  held
 }
 
 pub fn History.latest_in(self, series: Text?) -> read Generation? {
