@@ -1,8 +1,20 @@
 # Notes
 
 ## Open questions
-- Should a log wait while another series' `.gz` is being written? Today it does, as a line below says. If it's truncated with no copy in that time, it loses more lines than it would have alone, which strains rule 8.
-- Is the head start below worth its risk? It trades a needless `missed` gap at some restarts during a rotation for a narrow way in which a real one can be hidden.
+These can lose lines with no gap:
+- Should a deleted log be read for longer? Linux won't say whether it has a writer, so today it's given up once it has been quiet for `--linger`, and what a writer adds after that is gone. The alternatives are a gap for every deleted log, or keeping its disk space until the follower stops.
+- Should every restart be a gap? Today it isn't, so the two losses in the first of the other rules leave no trace. The alternative is many gaps where nothing was lost.
+- Is the head start below worth its risk? It spares a needless `missed` gap at some restarts during a rotation, and can hide the loss of a rotator's copy.
+
+These can land lines twice, or out of order:
+- Do any controllers rotate by adding the log to one growing file (`cat wt.log >> wt.log.old`), or by cutting lines off its start? Today such lines land again, near a gap, since files are only compared from their first byte. Matching in the middle of a file could drop lines that really repeat.
+- Is 64 KB the right default for `--banner-bytes`? A shorter backup that's found after its log was rotated lands again with no gap, since it could be another log. The real banner's size would end that.
+- Do any controllers go round a ring of live names? A file that was reused before the follower first saw it may land too early. Trusting times alone would mend that, and put a log with a late writer too late.
+
+These keep lines waiting:
+- Should a log wait for trouble with another series' file? Today it waits while that one's `.gz` is being written, and for as long as any file in the folder can't be read. If it's truncated or deleted in that time, it loses more lines than it would have alone, which strains rule 8. The alternative is to follow each series apart, and so not to see a log that's renamed from one into another.
+- Should a new log wait for a renamed one that's never quiet? Today it waits for ever, to keep the order, and `--once` gives up. The alternative is a limit, after which lines land out of order.
+- Should the lines before the damage in a `.gz` be saved? Today none of that file lands, and it has an `unreadable` gap. They'd have no checksum to vouch for them.
 
 ## Rules that must always hold
 1. Every complete line that the follower can still find lands in the archive, byte for byte, under its turbine's name.
@@ -22,7 +34,7 @@
 - A copy of a live log that has another live name, and has lines of its own added, is a log of its own, and all of it lands.
 - On a disk with no times of birth, a live file that has a deleted log's inode and starts with all that it held is taken for that log renamed, with a `lookalike` gap if it's short.
 - The first run archives all the rotated files that are there already.
-- Files that are new to the follower are put in order by their times, their names and their births, any two of which outvote the third. So if a controller goes round a ring of live names and truncates each in turn, a first run may take them in the order of their names. After that, they land in order.
+- Files that are new to the follower are put in order by their times, their names and their births, any two of which outvote the third. So if a controller goes round a ring of live names and truncates each in turn, a file that was reused before the follower first saw it may land too early.
 - Records are committed every half second.
 - After a crash, the archive's last batch is cut off and written again with the same bytes, which `tail -f` may report as a truncation.
 - The follower refuses to start if the archive's size doesn't match its place, or if the place is damaged. So the archive itself can't be rotated.
@@ -41,9 +53,10 @@
 - A `lookalike` gap for a copy is written once the copy has been quiet for `--linger`, or its original has gone, so it may follow later lines. An `unreadable` gap has the log number 0.
 - A copy that has been quiet for `--linger` beside its original is a backup. If the original is truncated after that, its gap is `lost`, and not `copied`.
 - On a disk with no times of birth, a rotated file that was never seen live counts as a copy, and so has a `copied` gap. So does a gzipped one on any disk.
-- A log whose file has gone is remembered for 16 rotations of its series. If it comes back later than that, it's read again.
+- A log whose file has gone is remembered for 16 rotations of its series. If it, or a copy of part of it, turns up later than that, it's read again.
 - A file with several hard links is one log, under its live name if it has one.
 - The kernel only says that a name was removed. So any `.log` name that no look has seen, such as a lock file's, gives a `missed` gap when it goes. A log that's moved by `ln` and `rm` between two looks has one too.
-- Hidden files, lost+found and symbolic links are ignored. A turbine whose folder is renamed is a new turbine.
+- Hidden files, lost+found and symbolic links are ignored. A turbine whose folder is renamed is a new turbine, even if a link is left in its place.
 - A tab, a newline or a backslash in a turbine's name is written as `\t`, `\n` or `\\`.
+- A turbine's first look opens all of its files at once, so the hard limit on open files has to be above their number. If it isn't, the follower exits with 1.
 - A turbine with a file or a subfolder that can't be read is logged once and tried again, while the others go on. If the farm itself can't be listed, the follower exits with 1.
