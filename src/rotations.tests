@@ -1,6 +1,7 @@
 // Plays random writes, rotations and kills, and checks the archive against what was written.
 import gzip
 import io
+import sim
 import system { FakeDisk, FakeLog }
 import tasks
 import ./archive { Archive }
@@ -847,6 +848,8 @@ test "links to a turbine's files change nothing in the archive" (
   steps: List<Step>,
   kind: Link,
 ) {
+  // Links take more calls, and gaps depend on times, so the runs only match if calls take none.
+  sim.set_max_delay(0ms)
   writer = Controller { style, habits, has_bare_banners }
   expect play_with_links(writer, steps, kind) == play_with_links(writer, steps, none)
 }
