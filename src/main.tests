@@ -620,3 +620,40 @@ test "a log that comes and goes unseen has a gap, however it and the one before 
     expect archived() == "z <copied> a <missed> last"
   })
 }
+
+test "a writer's lock file raises no alarm" {
+  on_farm(() => {
+    append("wt.log", "B\n")
+    _ = start_command("farm out")
+    for line in ["w1", "w2", "w3"] {
+      wait(3s)
+      main_host().pause(100ms)
+      append("wt.log.lock", "")
+      append("wt.log", "{line}\n")
+      delete("wt.log.lock")
+    }
+
+    wait(8s)
+    expect archived() == "B w1 w2 w3"
+  })
+}
+
+test "lock and pid files add no record, though a log may be named after a lock" {
+  on_farm(() => {
+    append("wt.log.pid", "4711\n")
+    expect gather_after("wt.log", "B\nw1\n") == "B w1"
+    write_file("farm/T1/wt.log.pid", "4712\n")
+    expect gather_after("wt.log", "B\nw1\nw2\n") == "w2"
+    append("wt.log.lock", "")
+    append("wt.log.lck", "held\n")
+    expect gather_after("wt.log", "B\nw1\nw2\nw3\n") == "w3"
+    expect gather_after("door.lock.log", "open\n") == "open"
+  })
+}
+
+test "nor does a lock file in a subfolder" {
+  on_farm(() => {
+    write_file("farm/T1/old/wt.log.1.lock", "9\n")
+    expect gather_after("wt.log", "B\na1\n") == "B a1"
+  })
+}
