@@ -1,4 +1,5 @@
 // Plays random writes, rotations and kills, and checks the archive against what was written.
+import file_details
 import gzip
 import io
 import sim
@@ -852,6 +853,77 @@ test "links to a turbine's files change nothing in the archive" (
   sim.set_max_delay(0ms)
   writer = Controller { style, habits, has_bare_banners }
   expect play_with_links(writer, steps, kind) == play_with_links(writer, steps, none)
+}
+
+table LockKind | suffix: Str {
+  lock         | ".lock"
+  lck          | ".lck"
+  pid          | ".pid"
+}
+
+table LockStem | text: Str {
+  live         | "wt.log"
+  rotated      | "wt.log.1"
+  stray        | "service.log"
+}
+
+type LockUse = write | write_packed | rewrite | forbid | remove | move_out | rename(LockKind)
+type LockTurn = own(Step) | lock(LockStem, LockKind, LockUse)
+
+fn Controller.use_lock(edit self, stem: Str, kind: LockKind, use: LockUse) {
+  name = "{stem}{kind.suffix}"
+  if not io.exists(path(name)) { @add(name, "") }
+  file_details.chmod(path(name), if use is :forbid { 0 } else { 0o644 })
+  match use {
+    :write => @add(name, "B\n")
+    :write_packed => @add(name, gzip.compress("B\n")[..12])
+    :rewrite => write_over(name, "4711\n")
+    :forbid => {}
+    :remove => @remove(name)
+    :move_out => {
+      io.rename(path(name), "shipped")
+      @reports.push(:moved_away(name))
+    }
+    :rename(next) => {
+      rename(name, "{stem}{next.suffix}")
+      @reports.extend([Report.moved_away(name), :moved_here("{stem}{next.suffix}")])
+    }
+  }
+}
+
+fn write_over(name: Str, contents: Str) {
+  truncate(name)
+  append(name, contents)
+}
+
+// The locks' names start with `prefix`.
+fn play_with_locks(take writer: Controller, turns: [LockTurn], prefix: Str) -> Text {
+  with Fs, Disk, FileInfo, FileControl = FakeDisk.new() {
+    with FileInfo = Births {} {
+      var follower = Follower.new(false)
+      writer.begin_log()
+      for turn in turns + last_steps.map(step => LockTurn.own(step)) {
+        match turn {
+          :own(step) => follower.take_step(edit writer, step)
+          :lock(stem, kind, use) => writer.use_lock("{prefix}{stem.text}", kind, use)
+        }
+
+        follower.collect_reports(edit writer)
+      }
+
+      io.read_text("out/archive.tsv")
+    }
+  }
+}
+
+test "lock files change nothing in the archive, however they come and go" (
+  style: Style,
+  habits: Habits,
+  turns: List<LockTurn>,
+) {
+  sim.set_max_delay(0ms)  // Gaps depend on times, so the two runs need the same clock.
+  writer = Controller { style, habits, has_bare_banners: false }
+  expect play_with_locks(writer, turns, "") == play_with_locks(writer, turns, ".")
 }
 
 // Each line is a style and then steps, which generated runs once found a fault with.
