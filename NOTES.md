@@ -26,6 +26,7 @@ These keep lines waiting:
 7. The follower never changes a turbine's files.
 8. Another log beside a turbine's own, short of the limit in README.md, never costs it a line or a gap.
 9. Compressing a rotated file whose lines all land doesn't make the archive say that a log was missed.
+10. A lock or pid file adds no record and holds nothing up, however it comes and goes.
 
 ## Other rules
 - A restart isn't admitted as a gap, though two kinds of loss leave no trace if the follower doesn't see them happen. One is a log that's truncated with no copy kept, when it had only been seen with its banner. The other is a log that's created and deleted whole, while the log before it survives and the files' numbers have no hole.
@@ -55,7 +56,8 @@ These keep lines waiting:
 - On a disk with no times of birth, a rotated file that was never seen live counts as a copy, and so has a `copied` gap. So does a gzipped one on any disk.
 - A log whose file has gone is remembered for 16 rotations of its series. If it, or a copy of part of it, turns up later than that, it's read again.
 - A file with several hard links is one log, under its live name if it has one.
-- The kernel only says that a name was removed. So any `.log` name that no look has seen, such as a lock file's, gives a `missed` gap when it goes. A log that's moved by `ln` and `rm` between two looks has one too.
+- The kernel only says that a name was removed. So any `.log` name that no look has seen, such as `wt.log.tmp`, gives a `missed` gap when it goes. A log that's moved by `ln` and `rm` between two looks has one too.
+- Lines that an earlier version archived from a lock or pid file stay in the archive, and keep their log number.
 - Hidden files, lost+found and symbolic links are ignored. A turbine whose folder is renamed is a new turbine, even if a link is left in its place.
 - A tab, a newline or a backslash in a turbine's name is written as `\t`, `\n` or `\\`.
 - A turbine's first look opens all of its files at once, so the hard limit on open files has to be above their number. If it isn't, the follower exits with 1.

@@ -10,7 +10,7 @@ Follows wind turbine logs as they're renamed, copied and truncated, deleted or g
     tmp/main tmp/farm tmp/archive --once
     cat tmp/archive/archive.tsv
 
-Each folder in the farm is a turbine. Its live log is named `SOMETHING.log`, and any other file in or below that folder with `.log` in its name is a rotation, such as `wt.log.1`, `wt-20270106.log` or `old/wt.log.2.gz`.
+Each folder in the farm is a turbine. Its live log is named `SOMETHING.log`, and any other file in or below that folder with `.log` in its name is a rotation, such as `wt.log.1`, `wt-20270106.log` or `old/wt.log.2.gz`. A file whose name ends in `.lock`, `.lck` or `.pid` is neither, and is ignored.
 
 | Option | Meaning |
 |-|-|
@@ -62,7 +62,7 @@ A file is known by its inode, its time of birth and a CRC-64 of all that has bee
 
 **Only tested:** which file holds which log, and so that each line lands once and in order, that losses have gaps, and that gzipping a rotation gives no `missed` gap.
 - Random rotations, compressions and kills are compared with what was written. They go a system call at a time, with and without `gzip -k`, times of birth and late reports from the kernel. Where each log has a line of its own, each gap has to have a cause in what happened to the logs, so false alarms fail too. That check lets any gap pass from one log before a wholly lost one onward, any `lookalike` on a disk with no times of birth, and `missed` after a stalled job or, with late reports, after a `.gz` that a restarted follower saw made is deleted.
-- Generated cases cover copies that turn up late, links, rings of live names, late writers, and each way in which an unseen log can leave its folder.
+- Generated cases cover copies that turn up late, links, lock files, rings of live names, late writers, and each way in which an unseen log can leave its folder.
 - The real `main` meets a kill, a power cut, a failing disk, a rotation and the end of a gzip at each file operation.
 - The built program is killed while real files rotate, and restarted while 30 turbines run the real gzip. It also gathers a year of hourly logs, and files from each packer on the machine. slow/endless_writer.sh, which takes over a minute, has to be run by hand.
 - That another log costs a turbine's own nothing is tested by comparing random runs with and without one. In those runs a file is compressed in one step, since all logs wait for a half-written `.gz`.

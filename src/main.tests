@@ -657,3 +657,22 @@ test "nor does a lock file in a subfolder" {
     expect gather_after("wt.log", "B\na1\n") == "B a1"
   })
 }
+
+// The place that version 2 saved once it had taken wt.log.pid for a log that was still unfinished.
+const place_with_pid = """
+  7nS/MVJInraDdzH4xSr6EUBiQlQxhQAAfxCzaIR35+4CAWChDwku3zAgMnZrL3KziPyKL5b7m3Od
+  jqHrrZnLrM6p/QBKd3QubG9nLnBpZAAB4ODggiQftbUFgoer/PofdoIqplvPRy8F4EJ3dAAAgoer
+  /PoAAIKHq/z6H3aCKqZbz0cvBYJ5BgUHH2V8DdLgNPgYGhpAmGA=
+  """
+
+test "an archive that has a pid file's lines carries on, with no gap for that file" {
+  on_farm(() => {
+    saved = codec.from_base64(place_with_pid.replace("\n", "")) else panic("not base64")
+    write_file("out/place", saved)
+    write_file("out/archive.tsv", "T1\t1:0\tline\t4711\n")
+    if each(false, true) { append("wt.log.pid", "4711\n") }
+    append("wt.log", "a\n")
+    expect gather() == CommandResult {}
+    expect read_file("out/archive.tsv") == "T1\t1:0\tline\t4711\nT1\t2:0\tline\ta\n"
+  })
+}

@@ -15,7 +15,13 @@ pub fn is_hidden(name: Str) -> Bool {
   name.split('/').any(part => part.starts_with(".") or part == "lost+found")
 }
 
-pub fn is_log(name: Str) -> Bool { base_name(name).contains(extension) and not is_hidden(name) }
+pub fn is_lock(name: Str) -> Bool {
+  name.ends_with(".lock") or name.ends_with(".lck") or name.ends_with(".pid")
+}
+
+pub fn is_log(name: Str) -> Bool {
+  base_name(name).contains(extension) and not (is_hidden(name) or is_lock(name))
+}
 
 // Whether a controller could write to this name, whatever else is in its folder.
 pub fn may_be_live(name: Str) -> Bool { name.ends_with(extension) and not name.contains("/") }

@@ -2,6 +2,10 @@ test is_log {
   "wt.log"            => true
   "old/wt.log.2.gz"   => true
   "wt.pid"            => false
+  "wt.log.pid"        => false
+  "old/wt.log.1.lck"  => false
+  "door.lock.log"     => true
+  "wt.log.unlock"     => true
   ".wt.log.swp"       => false
   "all.logs/notes"    => false
   "lost+found/wt.log" => false

@@ -82,6 +82,23 @@ pub data History {
   last_number: Int = 0,
 }
 
+pub History is Bytes {
+  version = 3
+
+  fn upgrade(take old: HistoryV2) -> History {
+    logs = old.logs.filter(log => not names.is_lock(log.name))
+    History { logs, spares: old.spares, unreadable: old.unreadable, last_number: old.last_number }
+  }
+}
+
+// This version took lock files for logs, which would now seem to be lost.
+data HistoryV2 {
+  logs: List<Generation> = [],
+  spares: List<Spare> = [],
+  unreadable: List<FileId> = [],
+  last_number: Int = 0,
+}
+
 // This version had no series, so any newer log finished a live one.
 data HistoryV1 {
   logs: List<Generation> = [],
@@ -92,10 +109,10 @@ data HistoryV1 {
 
 pub HistoryV1 is Bytes
 
-pub History is Bytes {
+pub HistoryV2 is Bytes {
   version = 2
 
-  fn upgrade(take old: HistoryV1) -> History {
+  fn upgrade(take old: HistoryV1) -> HistoryV2 {
     named = old.logs.map(log => Generation { ..log, series: names.series(log.name) })
     all_names = Set.of(named.map(log => copy log.name))
     var logs = copy named
@@ -105,7 +122,7 @@ pub History is Bytes {
       if is_live and is_there and not named.any(newer => newer.follows(log)) { log.reopen() }
     }
 
-    History { logs, spares: old.spares, unreadable: old.unreadable, last_number: old.last_number }
+    HistoryV2 { logs, spares: old.spares, unreadable: old.unreadable, last_number: old.last_number }
   }
 }
 
