@@ -676,3 +676,26 @@ test "an archive that has a pid file's lines carries on, with no gap for that fi
     expect read_file("out/archive.tsv") == "T1\t1:0\tline\t4711\nT1\t2:0\tline\ta\n"
   })
 }
+
+test "a slow writer's line lands after its log has been gzipped or deleted" {
+  on_farm(() => {
+    append("wt.log", "B\na1\n")
+    writer = io.open_to_write(path("wt.log"))
+    follower = start_command("farm out")
+    wait(1s)
+    is_gzipped = each(false, true)
+    if is_gzipped { rename("wt.log", "wt.log.1") } else { delete("wt.log") }
+    append("wt.log", "B\nb1\n")
+    if is_gzipped { compress("wt.log.1") }
+    wait(10s)
+    writer.add("a2\n")
+    wait(1s)
+    expect archived() == "B a1 B b1 a2"
+
+    follower.signal(:kill)
+    wait(1s)
+    expect run_command("farm out --once") == CommandResult {}
+    expect archived() == "B a1 B b1 a2"
+    expect (read_file("out/archive.tsv") else "").ends_with("T1\t1:5\tline\ta2\n")
+  })
+}
