@@ -700,3 +700,109 @@ test "a log that's rewritten to the same size just as it's finished is looked at
     ..,
   }
 }
+
+// How a log's name goes while its writer still has it open.
+type Deletion = deleted | gzipped | renamed_over | moved_out | dated_and_deleted
+
+table Lull  | time: Duration {
+  brief     | 2s
+  long      | 10s
+  very_long | 40m
+}
+
+type Event = write | write_half | lull(Lull) | rotate_next | restart
+
+// Writes to a log that's been deleted, and keeps track of which of its lines have to land.
+type LateWriter {
+  file: io.File,
+  lines: Int = 0,
+  is_in_line: Bool = false,
+  quiet_for: Duration = 0s,
+  is_past_limit: Bool = false,
+  owed: List<Text> = [],
+}
+
+fn LateWriter.write(edit self, ends_line: Bool) {
+  if @is_in_line and not ends_line { return }
+  if not replace(edit @is_in_line, not ends_line) { @file.add("late") }
+  @quiet_for = 0s
+  if not ends_line { return }
+  @lines += 1
+  @file.add("{@lines}\n")
+  if not @is_past_limit { @owed.push("late{@lines}") }
+}
+
+fn Follower.records(edit self) -> List<Text> {
+  @archive.commit()
+  io.read_text("out/archive.tsv").lines().map(record => "{record}")
+}
+
+fn Follower.late_lines(edit self) -> List<Text> {
+  late = @records().filter(record => record.contains("\tline\t") and record.contains("late"))
+  expect late.all(record => record.starts_with("T1\t1:"))
+  late.map(record => summarize(record))
+}
+
+test "a deleted log's late lines land once, as they come, and with no gap, until it's let go" (
+  deletion: Deletion,
+  is_rename_seen: Bool,
+  events: List<Event>,
+  births: Births,
+) with FileInfo = births {
+  is_dated = deletion is :dated_and_deleted
+  first = if is_dated { "wt-1.log" } else { "wt.log" }
+  append(first, "B\na\n")
+  var follower = Follower { turbine: new_turbine(), archive: Archive.open("out") }
+  var writer = LateWriter { file: io.open_to_write(path(first)) }, logs = 2
+  _ = follower.settle()
+  if deletion is :gzipped { rename(first, "wt.log-1") }
+  if is_rename_seen { _ = follower.pass() }
+  match deletion {
+    :deleted | :dated_and_deleted => delete(first)
+    :gzipped => compress("wt.log-1")
+    :moved_out => io.rename(path(first), "shipped")
+    :renamed_over => {
+      append(".new", "")
+      rename(".new", first)
+    }
+  }
+
+  append(if is_dated { "wt-2.log" } else { "wt.log" }, "B\nb2\n")
+  _ = follower.pass()
+  for event in events {
+    match event {
+      :write | :write_half => writer.write(event is :write)
+      :lull(lull) => {
+        _ = tasks.sleep(lull.time)
+        writer.quiet_for += lull.time
+      }
+      :rotate_next => {
+        if not is_dated { rename("wt.log", "wt.log-{logs}") }
+        logs += 1
+        append(if is_dated { "wt-{logs}.log" } else { "wt.log" }, "B\nb{logs}\n")
+      }
+
+      // Until the next log has landed, a restart leaves a gap for a deleted one.
+      :restart if follower.records().any(record => record.ends_with("b2")) => {
+        follower.restart()
+        writer.is_past_limit = true
+      }
+      :restart => {}
+    }
+
+    _ = follower.pass()
+    if writer.quiet_for >= 1h or logs > 2 { writer.is_past_limit = true }
+    expect follower.late_lines().first_items(writer.owed.size) == writer.owed
+  }
+
+  // Nothing is held after an hour that a new follower wouldn't hold.
+  _ = follower.passes(4, 30m)
+  open_files = Fs.open_count()
+  follower.restart()
+  expect follower.settle() == "" and Fs.open_count() == open_files
+
+  landed = follower.late_lines()
+  expect landed == List.filled_by(landed.size, at => "late{at + 1}")
+  expect follower.records().count(record => record.contains("\tline\tb")) == logs - 1
+  expect not follower.records().any(record => record.contains("\tgap\t"))
+}
