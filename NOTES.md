@@ -2,7 +2,6 @@
 
 ## Open questions
 These can lose lines with no gap:
-- Should a deleted log be read for longer? Linux won't say whether it has a writer, so today it's given up once it has been quiet for `--linger`, and what a writer adds after that is gone. The alternatives are a gap for every deleted log, or keeping its disk space until the follower stops.
 - Should every restart be a gap? Today it isn't, so the two losses in the first of the other rules leave no trace. The alternative is many gaps where nothing was lost.
 - Is the head start below worth its risk? It spares a needless `missed` gap at some restarts during a rotation, and can hide the loss of a rotator's copy.
 
@@ -19,14 +18,15 @@ These keep lines waiting:
 ## Rules that must always hold
 1. Every complete line that the follower can still find lands in the archive, byte for byte, under its turbine's name.
 2. No line lands twice, whichever way its log is rotated.
-3. A log's lines land in the order in which they were written, and so do the logs of a series.
-4. If there's any sign that lines may be gone for good, the archive says so.
+3. A log's lines land in the order in which they were written, and so do the logs of a series, apart from late lines.
+4. If there's any sign that lines may be gone for good, the archive says so. What's written to a deleted log past the limit in README.md is the one exception.
 5. Half a line is never passed off as a whole one.
 6. Neither a kill, a power cut nor a second follower breaks these rules, or changes what has landed.
 7. The follower never changes a turbine's files.
 8. Another log beside a turbine's own, short of the limit in README.md, never costs it a line or a gap.
 9. Compressing a rotated file whose lines all land doesn't make the archive say that a log was missed.
 10. A lock or pid file adds no record and holds nothing up, however it comes and goes.
+11. Within the limit in README.md, a deleted log's late lines land once, and add no gap.
 
 ## Other rules
 - A restart isn't admitted as a gap, though two kinds of loss leave no trace if the follower doesn't see them happen. One is a log that's truncated with no copy kept, when it had only been seen with its banner. The other is a log that's created and deleted whole, while the log before it survives and the files' numbers have no hole.
@@ -41,7 +41,11 @@ These keep lines waiting:
 - The follower refuses to start if the archive's size doesn't match its place, or if the place is damaged. So the archive itself can't be rotated.
 - A last line with no newline waits until a newer log in its series has begun. If it's ended after its fragment was archived, it lands whole as well.
 - If a rotation splits a line between two files, the first part is a fragment, and the second is the new log's first line.
-- Where Linux won't say whether a file has a writer, as for a deleted file, another user's or one on NFS, it's finished once a newer log in its series has begun and it has been quiet for `--linger`. A deleted file isn't read after that.
+- Where Linux won't say whether a file has a writer, as for a deleted file, another user's or one on NFS, it's finished once a newer log in its series has begun and it has been quiet for `--linger`.
+- A deleted log always gets `--linger` to be finished in, even if that's over an hour, or the next log has been rotated already. A line that's begun after it was finished, and never ended, becomes a fragment when the file is let go.
+- A log that's moved out of the folder, hidden or renamed over counts as deleted. One that's deleted after it was finished, or is only known as a copy, isn't read any further.
+- The next log counts as rotated once it has lost its live name or been truncated, or a newer one has begun.
+- A short `.gz` still gets a `lookalike` gap if its log had grown past it before the follower saw it whole.
 - All of a turbine's logs wait for a compressed file that can't be unpacked yet, until it has been quiet for `--linger`.
 - A new log that follows a hole in the rotated files' numbers waits for up to `--linger`, since a rotation may be under way. If the hole is still there, it gets a `missed` gap.
 - A file that's made and removed between two looks has no `missed` gap if it was gzipped to its own name plus `.gz`, and the follower gets to see that file. With another name, or a format that can't be read, it has one.

@@ -20,13 +20,21 @@ Each folder in the farm is a turbine. Its live log is named `SOMETHING.log`, and
 
 It exits with 0 when it's done or told to stop, 2 for a wrong command line, and 1 for any other failure, such as a second follower, a full disk or, with `--once`, a turbine that it couldn't read, or whose rotation still hadn't ended after a minute and four times `--linger`.
 
+## Deleted logs
+
+A writer may go on with a log that has been deleted or gzipped. So if that happens before the log is finished, the follower reads on until it has been quiet for an hour, or the next log in its series has been rotated too. Then it lets go of the file, and the disk space comes back. Late lines land as they arrive, under their own log's number, so they may follow the next log's. `--once` doesn't wait for them.
+
+**What's written after that, or after the follower stops, is gone with no gap.**
+
+Two ways of rotating repeat lines, since files are only compared from their first byte: appending the log to one growing file (`cat wt.log >> wt.log.old`), and trimming a log's start.
+
 ## Several logs in one folder
 
 **A new log succeeds an older one only if their names are the same apart from their numbers.** Such logs make up a *series*. So `wt-20270102.log` succeeds `wt-20270101.log`, which is then finished: its unended last line becomes a fragment, and it can be cleared away with no gap. Any other log, such as `service.log` beside `wt.log`, merely sits beside it, and each is followed as if it were alone. A word that starts with a digit, after a `.`, `-` or `_`, counts as a number, and those three marks count as the same.
 
 The limit is that only the names decide:
 - Logs that are written side by side, but are named like `can1.log` and `can2.log`, are taken for one series. Lines that are added to the older one still land, but if it's deleted or truncated, some may go with no gap, and a half-written line may also land as a fragment.
-- Names that change in their letters, like `wt-Jan.log` and `wt-Feb.log`, aren't a series. The older one is never finished, and nor is a stray log. Its unended line waits, and deleting it gives a `lost` gap at the follower's next start.
+- Names that change in their letters, like `wt-Jan.log` and `wt-Feb.log`, aren't a series. The older one isn't finished while it's there, and nor is a stray log. Its unended line waits, and deleting it gives a `lost` gap at the follower's next start, unless the follower has let go of it by then.
 - A name that reads as a rotation is taken for one, and isn't followed as a live log: it may get needless gaps, and the live log may wait while it's written. So don't leave a `wt.log` beside a controller that writes `wt-main.log` or `wt-20270101.log`. A rotated name that matches no log, such as `old.log.1`, may be taken for a rotation of any of them.
 - A file with the same contents as a log may still be taken for it, as NOTES.md describes.
 
@@ -62,7 +70,7 @@ A file is known by its inode, its time of birth and a CRC-64 of all that has bee
 
 **Only tested:** which file holds which log, and so that each line lands once and in order, that losses have gaps, and that gzipping a rotation gives no `missed` gap.
 - Random rotations, compressions and kills are compared with what was written. They go a system call at a time, with and without `gzip -k`, times of birth and late reports from the kernel. Where each log has a line of its own, each gap has to have a cause in what happened to the logs, so false alarms fail too. That check lets any gap pass from one log before a wholly lost one onward, any `lookalike` on a disk with no times of birth, and `missed` after a stalled job or, with late reports, after a `.gz` that a restarted follower saw made is deleted.
-- Generated cases cover copies that turn up late, links, lock files, rings of live names, late writers, and each way in which an unseen log can leave its folder.
+- Generated cases cover copies that turn up late, links, lock files, rings of live names, late writers, late lines in deleted logs, and each way in which an unseen log can leave its folder.
 - The real `main` meets a kill, a power cut, a failing disk, a rotation and the end of a gzip at each file operation.
 - The built program is killed while real files rotate, and restarted while 30 turbines run the real gzip. It also gathers a year of hourly logs, and files from each packer on the machine. slow/endless_writer.sh, which takes over a minute, has to be run by hand.
 - That another log costs a turbine's own nothing is tested by comparing random runs with and without one. In those runs a file is compressed in one step, since all logs wait for a half-written `.gz`.

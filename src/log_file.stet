@@ -37,6 +37,10 @@ pub type LogFile {
   first_seen: MonotonicTime,
   // When the follower first found that a newer log had begun, since it was last truncated.
   superseded_at: MonotonicTime? = none,
+  // When the follower first found that it was deleted, and that the next log had been rotated too.
+  outlived_at: MonotonicTime? = none,
+  // The deleted file that it was found to be the compressed form of, and which may grow yet.
+  pub packed_from: FileId? = none,
   path: Path,
   pub readonly stat: io.Stat,
   // An open file can still be read after it's deleted.
@@ -98,6 +102,7 @@ pub fn LogFile.found_at(edit self, listed: io.WalkEntry, is_live: Bool) {
 
 pub fn LogFile.mark_deleted(edit self, last_listing: Frozen<List<FileId>>) {
   (@is_deleted, @last_listing, @changed_at) = (true, last_listing, Clock.monotonic())
+  @outlived_at = none
 }
 
 pub fn LogFile.mark_reused(edit self) { @is_reused = true }
@@ -192,6 +197,13 @@ pub fn LogFile.is_familiar(self, linger: Duration) -> Bool {
 pub fn LogFile.note_superseded(edit self) -> Duration {
   since = @superseded_at else Clock.monotonic()
   @superseded_at = since
+  Clock.monotonic() - since
+}
+
+// Notes that the next log has been rotated too, and returns how long that has been known.
+pub fn LogFile.note_outlived(edit self) -> Duration {
+  since = @outlived_at else Clock.monotonic()
+  @outlived_at = since
   Clock.monotonic() - since
 }
 

@@ -78,6 +78,39 @@ fn Matching.set_holder(edit self, number: Int, at: Size) {
   (@holders[number], @held[at]) = (at, number)
 }
 
+// Returns the finished log to which a writer may still add lines, through the deleted file at `at`.
+pub fn Matching.late_log_in(self, files: [LogFile], at: Size) -> read Generation? {
+  if not files[at].is_deleted { return none }
+  if @log_in(at) is some(log) {
+    return if log.whole is none or log.is_copy { none } else { log }
+  }
+
+  @log_in(try files.find_where(file => file.packed_from == files[at].id))
+}
+
+// Gives a finished log back to its deleted file, if that has more of it. Any copy that had taken
+// the log over becomes a spare, so that it's known for what it is even after a restart.
+pub fn Matching.take_back(
+  edit self,
+  index: Size,
+  edit files: [LogFile],
+  edit deleted: LogFile,
+) -> Bool {
+  before = @history.logs[index]
+  whole = before.whole else return false
+  if deleted.size <= whole.size or not deleted.starts_with(before.archived) { return false }
+  if @holders.get(before.number) is some(at) {
+    if not before.is_copy or files[at].size != whole.size { return false }
+    @add_spare(edit files[at])
+    _ = (@held.swap_remove(at), @holders.swap_remove(before.number))
+  }
+
+  edit log = @history.logs[index]
+  (log.file, log.name, log.seen, log.is_copy) = (deleted.id, deleted.name, deleted.tail, false)
+  (log.was_deleted, log.gone_since) = (true, log.gone_since else @history.last_number)
+  true
+}
+
 // Returns the series of each file that has just gone with nothing left to read.
 pub fn Matching.cleared_since(self, before: History) -> List<Text> {
   logs = before.logs.filter(log => {
@@ -350,20 +383,31 @@ fn is_prefix(edit files: [LogFile], short: Size, long: Size) -> Bool {
 // A copy's original may be about to be truncated. So the copy is only written off once it's quiet,
 // and all that it holds is in the archive.
 fn Matching.set_aside(edit self, edit files: [LogFile], at: Size, original: Size) {
-  if not files[at].is_quiet(@tuning.linger) {
+  note_packing(edit files, at, original)
+  note_packing(edit files, original, at)
+  is_outgrown =
+    files[at].packed_from == files[original].id and files[at].size < files[original].size
+  if not (is_outgrown or files[at].is_quiet(@tuning.linger)) {
     @is_unsettled = true
     return
   }
 
   // When a deleted original has been read to its end, the copy takes its place.
-  if files[original].is_deleted { return }
+  if files[original].is_deleted and not is_outgrown { return }
   index = @history.logs.find_where(log => @holders.get(log.number) == original) else return
   log = @history.logs[index]
   if files[at].size > (log.whole else log.archived).size { return }
   @add_spare(edit files[at])
   is_sure = @is_past_banner(files[at].size)
+    or is_outgrown
     or (files[at].is_named_after(files[original]) and files[at].is_dated_after(files[original]))
   if not is_sure { @history.logs[index].doubt(:lookalike) }
+}
+
+fn note_packing(edit files: [LogFile], packed: Size, plain: Size) {
+  if files[plain].is_deleted and unpacks_to(edit files, packed, plain) {
+    files[packed].packed_from = files[plain].id
+  }
 }
 
 fn Matching.add_spare(edit self, edit file: LogFile) {
@@ -645,7 +689,10 @@ fn Matching.note_sightings(edit self, files: [LogFile], archive_end: Size) {
       log.records_from = archive_end
     }
   }
+}
 
+// Call this once any late lines have been read.
+pub fn Matching.forget_old_logs(edit self) {
   forgotten = @history.logs.filter(log => @may_forget(log))
   @history.logs.retain(log => not forgotten.has(log))
 }

@@ -10,6 +10,10 @@ import ./trail { Trail }
 // A pass stops once it has this many bytes of records, so that the other turbines get a turn.
 const pass_size = 4 << 20
 
+// A deleted log is read until it has been quiet for this long, or the next one has been rotated
+// too.
+const deleted_log_patience = 1h
+
 // From least to most urgent. A turbine is `waiting` for a rotation to end, and `behind` if there's
 // more to read at once.
 pub type Status = caught_up | waiting | behind
@@ -17,7 +21,14 @@ pub type Status = caught_up | waiting | behind
 // The records and the history have to be committed together.
 pub data Progress { batch: List<u8>, history: History, status: Status }
 
-pub type Turbine { name: Text, pub folder: Folder, tuning: Tuning }
+pub type Turbine {
+  name: Text,
+  pub folder: Folder,
+  tuning: Tuning,
+  // The deleted files of finished logs, by their logs' numbers. Linux won't say whether they still
+  // have writers. They're kept out of the folder's view, so that they hold nothing up.
+  late_files: Map<Int, LogFile> = Map(),
+}
 
 pub fn Turbine.new(name: Str, path: Path, tuning: Tuning) -> Turbine {
   Turbine { name, folder: Folder.new(path), tuning }
@@ -55,11 +66,41 @@ pub fn Turbine.advance(edit self, archive: Archive) -> Progress {
 
   var pass = Pass { tag, linger: @tuning.linger }
   pass.admit_unreadable(edit matching.history, @folder.files)
-  status = pass.read_logs(edit matching, edit @folder.files)
+  var spent = List<Int>()
+  for number, edit file in @late_files {
+    is_spent = pass.read_late_lines(edit matching, edit @folder.files, number, edit file) catch e {
+      // Over NFS, a deleted file can't be read for long.
+      if e.reason is :changed | :canceled { fail e }
+      true
+    }
+
+    if is_spent { spent.push(number) }
+  }
+
+  matching.forget_old_logs()
+  status: Status = if pass.is_full() {
+    :behind
+  } else {
+    pass.read_logs(edit matching, edit @folder.files)
+  }
+
   @folder.confirm()
   @folder.removals.settle()
+  @late_files.retain((number, _) => not spent.has(number))
+  @put_files_away(matching)
+  Progress { batch: pass.batch, history: matching.history, status }
+}
 
-  for at, edit file in @folder.files {
+// Closes the files that have nothing more to give, apart from those that may get late lines.
+fn Turbine.put_files_away(edit self, matching: Matching) {
+  var late = List<(Size, Int)>()
+  for at in 0..@folder.files.size {
+    if matching.late_log_in(@folder.files, at) is some(log) {
+      late.push((at, log.number))
+      continue
+    }
+
+    edit file = @folder.files[at]
     is_needed = if matching.log_in(at) is some(log) {
       log.whole is none
     } else {
@@ -69,7 +110,7 @@ pub fn Turbine.advance(edit self, archive: Archive) -> Progress {
     if not is_needed { file.close() }
   }
 
-  Progress { batch: pass.batch, history: matching.history, status }
+  for (at, number) in reverse late { @late_files[number] = @folder.files.remove(at) }
 }
 
 // What to do at the end of a log, once a newer one has begun in its series.
@@ -88,6 +129,8 @@ claim every has_writer: Bool? { ending(has_writer, true) != :hold_newer_logs }
 
 type Pass { tag: Text, linger: Duration, batch: List<u8> = [] }
 
+fn Pass.is_full(self) -> Bool { @batch.size >= pass_size }
+
 // Such a file has no place among the logs, so its gap has the log number 0.
 fn Pass.admit_unreadable(edit self, edit history: History, files: [LogFile]) {
   admitted = replace(edit history.unreadable, [])
@@ -97,6 +140,32 @@ fn Pass.admit_unreadable(edit self, edit history: History, files: [LogFile]) {
     if admitted.has(file.id) { continue }
     records.add_gap(edit @batch, Origin { tag: @tag, log: 0, offset: 0 }, :unreadable, file.name)
   }
+}
+
+// Reads on in a finished log's deleted file, and returns whether it's time to let go of that. The
+// log stays finished, so that it has no gap if the follower stops.
+fn Pass.read_late_lines(
+  edit self,
+  edit matching: Matching,
+  edit files: [LogFile],
+  number: Int,
+  edit file: LogFile,
+) -> Bool {
+  index = matching.history.logs.find_where(log => log.number == number) else return true
+  file.refresh()
+  is_spent = file.is_quiet(deleted_log_patience) or is_next_rotated(matching, files, index)
+  if not matching.take_back(index, edit files, edit file) { return is_spent }
+
+  edit log = matching.history.logs[index]
+  log.reopen()
+  skip_hole(edit log, edit file)
+  if @read_lines(edit log, edit file) and is_spent {
+    @finish(edit log, edit file)
+    return true
+  }
+
+  log.whole = log.archived
+  false
 }
 
 fn Pass.read_logs(edit self, edit matching: Matching, edit files: [LogFile]) -> Status {
@@ -116,8 +185,10 @@ fn Pass.read_logs(edit self, edit matching: Matching, edit files: [LogFile]) -> 
     if held.has(matching.history.logs[index].series) { continue }
     has_moved_on = is_superseded(matching, files, index)
     holder = copy matching.holders.get(matching.history.logs[index].number)
+    is_outlived =
+      holder is some(at) and files[at].is_deleted and is_next_rotated(matching, files, index)
     edit log = matching.history.logs[index]
-    match @take_turn(edit log, edit files, holder, has_moved_on) {
+    match @take_turn(edit log, edit files, holder, Succession { has_moved_on, is_outlived }) {
       :behind => return :behind
       :waiting => held.push(log.series)
       :caught_up => {}
@@ -135,13 +206,21 @@ spec fn has_admitted(number: Int, gap: Gap) -> Bool {
   any Pass.admit(_, log, reason) returned _ { log.number == number and reason == gap }
 }
 
+// How far a log's series has gone on without it.
+data Succession {
+  // Whether a newer log has begun.
+  has_moved_on: Bool,
+  // Whether its file is deleted, and the next log has been rotated too.
+  is_outlived: Bool,
+}
+
 // `holder` is the position of the log's file, if it has one.
 fn Pass.take_turn(
   edit self,
   edit log: Generation,
   edit files: [LogFile],
   holder: Size?,
-  has_moved_on: Bool,
+  succession: Succession,
 ) -> Status {
   claim log.number == old log.number
   claim if succeeds and result is not :behind { is_owed_nothing(log, holder is not none) }
@@ -157,7 +236,7 @@ fn Pass.take_turn(
   if log.pending_gap.take() is some(gap) { @admit(log, gap) }
   var status: Status = :caught_up
   if holder is some(at) {
-    status = @read_log(edit log, edit files[at], has_moved_on)
+    status = @read_log(edit log, edit files[at], succession)
   } else {
     @give_up(edit log)
   }
@@ -171,17 +250,29 @@ fn Pass.read_log(
   edit self,
   edit log: Generation,
   edit file: LogFile,
-  has_moved_on: Bool,
+  succession: Succession,
 ) -> Status {
+  Succession { has_moved_on, is_outlived } = succession
   if log.whole?.size == file.size and (has_moved_on or not file.is_live) { return :caught_up }
   log.reopen()
   skip_hole(edit log, edit file)
   if not @read_lines(edit log, edit file) { return :behind }
+
+  // A deleted file isn't kept for ever, but its writer always gets the linger.
+  if (file.is_deleted and file.is_quiet(max(deleted_log_patience, @linger)))
+      or (is_outlived and file.note_outlived() >= @linger) {
+    @finish(edit log, edit file)
+    return :caught_up
+  }
+
   if not (has_moved_on or log.is_copy) { return :caught_up }
 
   has_writer = if log.is_copy { false } else { file.has_writer() }
   match ending(has_writer, file.is_quiet(@linger)) {
-    :finish => @finish(edit log, edit file)
+    :finish => {
+      file.confirm_size()  // The writer may have added more before it left.
+      @finish(edit log, edit file)
+    }
     :hold_newer_logs => {
       // One that keeps a live name, and goes on and on, is written side by side with the next.
       if not file.is_current() or file.note_superseded() < @linger * 2 { return :waiting }
@@ -204,6 +295,14 @@ fn is_superseded(matching: Matching, files: [LogFile], index: Size) -> Bool {
   }
 
   false
+}
+
+// Whether the log after this one has lost its live name, or has a successor of its own.
+fn is_next_rotated(matching: Matching, files: [LogFile], index: Size) -> Bool {
+  logs = matching.history.logs
+  next = logs.find_where(newer => newer.follows(logs[index])) else return false
+  is_current = matching.holders.get(logs[next].number) is some(at) and files[at].is_current()
+  not is_current or is_superseded(matching, files, next)
 }
 
 // Whether a batch has grown by just the records of a log's lines, from `start` up to its place.
@@ -237,7 +336,7 @@ fn Pass.read_lines(edit self, edit log: Generation, edit file: LogFile) -> Bool 
       }
     }
 
-    if @batch.size >= pass_size { return false }
+    if @is_full() { return false }
     bytes = file.read_past_newline(log.archived.size)
     taken = records.add_lines(edit @batch, origin(@tag, log), bytes)
     spec (start, at) = (old log.archived.size, log.archived.size)
@@ -291,7 +390,6 @@ fn Pass.finish(edit self, edit log: Generation, edit file: LogFile) {
     }
   }
 
-  file.confirm_size()  // The writer may have added more before it left.
   rest = file.read_past_newline(log.archived.size)
   if rest.has('\n') { fail file.changed() }  // It was rewritten after its lines were read.
   if not rest.is_empty() and log.reopened_at != file.size {

@@ -806,3 +806,116 @@ test "a deleted log's late lines land once, as they come, and with no gap, until
   expect follower.records().count(record => record.contains("\tline\tb")) == logs - 1
   expect not follower.records().any(record => record.contains("\tgap\t"))
 }
+
+// Returns a follower that has finished a deleted log with these contents, and that log's writer.
+fn following_deleted(contents: Str) -> (Follower, io.File) {
+  var follower = following(contents)
+  writer = io.open_to_write(path("wt.log"))
+  delete("wt.log")
+  append("wt.log", "B\nb\n")
+  expect follower.settle().ends_with("B b")
+  (follower, writer)
+}
+
+test "a deleted log is let go after an hour's quiet, or when the next is rotated in any way"
+    with FileInfo = Births {} {
+  var (follower, writer) = following_deleted("B\na\n")
+  writer.add("late\nha")
+  expect follower.passes(2, 29m) == "late"
+  match each(0..5) {
+    0 => _ = tasks.sleep(2m)
+    1 => rename("wt.log", "wt.log.1")
+    2 => delete("wt.log")
+    3 => truncate("wt.log")
+    else => copy_and_truncate("wt.log.1")
+  }
+
+  expect follower.pass().starts_with("ha…")
+  writer.add("lf\n")
+  expect not follower.settle().contains("lf")
+}
+
+test "a deleted log's fragment lands once, and lands whole too if it's ended late"
+    with FileInfo = Births {} {
+  var (follower, writer) = following_deleted("B\nha")
+  is_ended = each(false, true)
+  if is_ended { writer.add("lf\n") }
+  expect follower.passes(4, 1h) == if is_ended { "half" } else { "" }
+}
+
+test "late lines don't hold the next log up, even if they never stop" with FileInfo = Births {} {
+  var (follower, writer) = following_deleted("B\na\n")
+  for _ in 0..3 {
+    writer.add("late\n")
+    append("wt.log", "next\n")
+    expect follower.passes(1, 1s) == "late next"
+  }
+}
+
+test "a deleted log that's never quiet is let go a linger after the next is rotated"
+    with FileInfo = Births {} {
+  var follower = following("B\n")
+  writer = io.open_to_write(path("wt.log"))
+  delete("wt.log")
+  append("wt.log", "B\nb\n")
+  expect follower.pass() == ""
+  rename("wt.log", "wt.log.1")
+  for expected in ["a", "a", "a B b", "a", ""] {
+    writer.add("a\n")
+    expect follower.passes(1, 3s) == expected
+  }
+}
+
+test "a deleted log with no successor is let go after an hour's quiet, with no gap"
+    with FileInfo = Births {} {
+  var follower = following("B\nha")
+  delete("wt.log")
+  expect follower.passes(2, 59m) == ""
+  open_files = Fs.open_count()
+  expect follower.passes(2, 1s) == "ha…" and Fs.open_count() == open_files - 1
+  follower.restart()
+  expect follower.settle() == ""
+}
+
+test "late lines aren't read again if their file comes back" with FileInfo = Births {} {
+  var follower = following("B\na\n")
+  writer = io.open_to_write(path("wt.log"))
+  rename("wt.log", "away")
+  append("wt.log", "B\nb\n")
+  expect follower.settle() == "B b"
+  writer.add("late\n")
+  expect follower.pass() == "late"
+  if each(false, true) { follower.restart() }
+  rename("away", "wt.log.1")
+  writer.add("later\n")
+  expect follower.settle() == "later"
+}
+
+test "a deleted log's last lines land even if many rotations pass before the next look"
+    with FileInfo = Births {} {
+  var (follower, writer) = following_deleted("B\na\n")
+  writer.add("late\n")
+  for day in 10..30 {
+    rename("wt.log", "wt.log-{day}")
+    append("wt.log", "B\n{day}\n")
+  }
+
+  expect follower.pass().starts_with("late B 10")
+}
+
+test "a log that's gzipped while it waits for its number still gets its late lines"
+    with FileInfo = Births {} {
+  var follower = following("B\na\n")
+  rename("wt.log", "wt.log.3")
+  append("wt.log", "B\nb\n")
+  writer = io.open_to_write(path("wt.log"))
+  expect follower.pass() == ""
+  rename("wt.log", "wt.log.2")
+  compress("wt.log.2")
+  rename("wt.log.2.gz", "wt.log.1.gz")
+  rename("wt.log.3", "wt.log.2")
+  append("wt.log", "B\nc\n")
+  expect follower.settle() == "B b <copied> B c"
+  writer.add("late\n")
+  expect follower.settle() == "late"
+}
