@@ -699,3 +699,23 @@ test "a slow writer's line lands after its log has been gzipped or deleted" {
     expect (read_file("out/archive.tsv") else "").ends_with("T1\t1:5\tline\ta2\n")
   })
 }
+
+test "a log doesn't wait for another's .gz to be written" {
+  on_farm(() => {
+    append("wt.log", "B\nw1\n")
+    if each(true, false) { append("alarm.log", "") }
+    _ = start_command("farm out")
+    wait(1s)
+    packed = gzip.compress("alarm\n")
+    for second in 0..20 {
+      append("alarm.log.1.gz", packed[second..second + 1])
+      wait(1s)
+      if second == 2 { append("wt.log", "w2\n") }
+      if second == 9 { truncate("wt.log") }
+    }
+
+    append("alarm.log.1.gz", packed[20..])
+    wait(8s)
+    expect archived().words().filter(word => not word.starts_with("<")).join(" ") == "B w1 w2 alarm"
+  })
+}
