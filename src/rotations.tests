@@ -73,6 +73,8 @@ type Controller {
   style: Style,
   habits: Habits = Habits {},
   live: Text = "wt.log",
+  // Whether a .gz takes several steps to write, even if other jobs take one.
+  compresses_slowly: Bool = false,
   // If not, a file is removed by moving it to a hidden name.
   frees_inodes: Bool = true,
   // Whether a log can be found with nothing but its banner.
@@ -227,7 +229,8 @@ fn Controller.take_step(edit self, step: Step) {
 
   while not @job.is_empty() {
     @proceed()
-    if @habits.is_slow and step is not :finish_job { return }
+    is_slow = @habits.is_slow or (@compresses_slowly and @job.first() is some(:add(_, _)))
+    if is_slow and step is not :finish_job { return }
   }
 }
 
@@ -665,7 +668,8 @@ fn Follower.summary_of(self, live: Str) -> Text {
   var own = ""
   for record in io.read_text("out/archive.tsv").lines() {
     number = record.trim_prefix("T1\t").cut(':').0.to_int() else panic("malformed: {record}")
-    if @log_names[number].starts_with(live) { own.add("{record}\n") }
+    name = if number == 0 { record.cut_last('(').1 else "" } else { @log_names[number][..] }
+    if name.starts_with(live) { own.add("{record}\n") }
   }
 
   summarize(own)
@@ -721,6 +725,7 @@ table names_of(naming: Naming) -> (Str, Str) {
 test "a log has the same lines, fragments and gaps beside another as it has alone" (
   styles: (Style, Style),
   bare_banners: (Bool, Bool),
+  slow_compressions: (Bool, Bool),
   naming: Naming,
   turns: List<Turn>,
   is_banner_known: Bool,
@@ -730,11 +735,19 @@ test "a log has the same lines, fragments and gaps beside another as it has alon
   // open.
   frees_inodes = births.are_kept
   (live, other) = names_of(naming)
-  writer = Controller { style: styles.0, has_bare_banners: bare_banners.0, live, frees_inodes }
+  writer = Controller {
+    style: styles.0,
+    has_bare_banners: bare_banners.0,
+    compresses_slowly: slow_compressions.0,
+    live,
+    frees_inodes,
+  }
+
   neighbor = Controller {
     ..writer,
     style: styles.1,
     has_bare_banners: bare_banners.1,
+    compresses_slowly: slow_compressions.1,
     live: other,
     lines: 1000,
   }
