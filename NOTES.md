@@ -46,7 +46,7 @@ These keep lines waiting:
 - A log that's moved out of the folder, hidden or renamed over counts as deleted. One that's deleted after it was finished, or is only known as a copy, isn't read any further.
 - The next log counts as rotated once it has lost its live name or been truncated, or a newer one has begun.
 - A short `.gz` still gets a `lookalike` gap if its log had grown past it before the follower saw it whole.
-- All of a turbine's logs wait for a compressed file that can't be unpacked yet, until it has been quiet for `--linger`.
+- A series waits for a compressed file that can't be unpacked yet, until that has been quiet for `--linger`. Its deleted logs' late lines wait too, and so does a file under another name that may be a copy of one of its logs.
 - A new log that follows a hole in the rotated files' numbers waits for up to `--linger`, since a rotation may be under way. If the hole is still there, it gets a `missed` gap.
 - A file that's made and removed between two looks has no `missed` gap if it was gzipped to its own name plus `.gz`, and the follower gets to see that file. With another name, or a format that can't be read, it has one.
 - The follower has a head start for two seconds after its first look at a turbine. Each file that this look found compressed, or gone with nothing left to read, excuses the unseen removal of one rotated file that was there from the start, or was gzipped. So a log that's copied and truncated may have no gap of its own, if the copy is made, gzipped and moved out of the folder unseen in that time. And a file that's both made and deleted in that time may get a needless one.

@@ -32,10 +32,12 @@ Two ways of rotating repeat lines, since files are only compared from their firs
 
 **A new log succeeds an older one only if their names are the same apart from their numbers.** Such logs make up a *series*. So `wt-20270102.log` succeeds `wt-20270101.log`, which is then finished: its unended last line becomes a fragment, and it can be cleared away with no gap. Any other log, such as `service.log` beside `wt.log`, merely sits beside it, and each is followed as if it were alone. A word that starts with a digit, after a `.`, `-` or `_`, counts as a number, and those three marks count as the same.
 
+A log only waits for files that may be from its own series. While such a `.gz` is half written, the series waits, and the others carry on.
+
 The limit is that only the names decide:
 - Logs that are written side by side, but are named like `can1.log` and `can2.log`, are taken for one series. Lines that are added to the older one still land, but if it's deleted or truncated, some may go with no gap, and a half-written line may also land as a fragment.
 - Names that change in their letters, like `wt-Jan.log` and `wt-Feb.log`, aren't a series. The older one isn't finished while it's there, and nor is a stray log. Its unended line waits, and deleting it gives a `lost` gap at the follower's next start, unless the follower has let go of it by then.
-- A name that reads as a rotation is taken for one, and isn't followed as a live log: it may get needless gaps, and the live log may wait while it's written. So don't leave a `wt.log` beside a controller that writes `wt-main.log` or `wt-20270101.log`. A rotated name that matches no log, such as `old.log.1`, may be taken for a rotation of any of them.
+- A name that reads as a rotation is taken for one, and isn't followed as a live log: it may get needless gaps, and the live log may wait while it's written. So don't leave a `wt.log` beside a controller that writes `wt-main.log` or `wt-20270101.log`. A rotated name that matches no log, such as `old.log.1`, may be taken for a rotation of any of them. So while it can't be read, each series waits from its next rotation on, and a log that's under `--banner-bytes` also waits after a restart.
 - A file with the same contents as a log may still be taken for it, as NOTES.md describes.
 
 ## The archive
@@ -73,6 +75,6 @@ A file is known by its inode, its time of birth and a CRC-64 of all that has bee
 - Generated cases cover copies that turn up late, links, lock files, rings of live names, late writers, late lines in deleted logs, and each way in which an unseen log can leave its folder.
 - The real `main` meets a kill, a power cut, a failing disk, a rotation and the end of a gzip at each file operation.
 - The built program is killed while real files rotate, and restarted while 30 turbines run the real gzip. It also gathers a year of hourly logs, and files from each packer on the machine. slow/endless_writer.sh, which takes over a minute, has to be run by hand.
-- That another log costs a turbine's own nothing is tested by comparing random runs with and without one. In those runs a file is compressed in one step, since all logs wait for a half-written `.gz`.
+- That another log costs a turbine's own nothing is tested by comparing random runs with and without one. In those runs either one's `.gz` may be half written.
 
 **Enforced at run time:** the follower can only read the farm, and only write in the archive's folder.

@@ -13,7 +13,7 @@ const tar_magic_at = 257
 
 pub fn format_of(start: [u8]) -> Format {
   match start {
-    [0x1f, 0x8b, ..] => :gzip
+    [0x1f] | [0x1f, 0x8b, ..] => :gzip
     [0xfd, '7', 'z', 'X', 'Z', ..] => :unsupported
     ['B', 'Z', 'h', _, '1', 'A', ..] => :unsupported
     ['P', 'K', 3, 4, ..] => :unsupported

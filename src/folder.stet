@@ -15,6 +15,8 @@ pub type Folder {
   pub files: List<LogFile> = [],
   pub removals: Removals,
   listing: List<io.WalkEntry> = [],
+  // Whether a file has turned up since the last view that was settled.
+  has_newcomer: Bool = false,
 }
 
 pub fn Folder.new(path: Path) -> Folder { Folder { path, removals: Removals.new() } }
@@ -50,12 +52,13 @@ pub fn Folder.look(edit self) {
     }
 
     @files.push(file)
+    @has_newcomer = true
   }
 
   @removals.passers.see(@listing.map(entry => entry.name))
 
   // A new file is a sign of rotation, so the live one's tail isn't trusted to speak for all of it.
-  if @files.any(file => file.is_new) {
+  if @has_newcomer {
     for edit file in @files {
       if file.is_live { file.forget_contents() }
     }
@@ -163,7 +166,14 @@ fn sort_by_age(edit files: List<LogFile>) {
 pub fn Folder.confirm(edit self) {
   is_unchanged = identities(list_logs(@path)) == identities(@listing)
   if not (is_unchanged and @files.all(file => file.is_intact())) { fail io.error(@path, :changed) }
-  for edit file in @files { file.mark_known() }
+}
+
+// Call this once a view has been confirmed. What it showed of the `waiting` series is kept for
+// later.
+pub fn Folder.settle(edit self, waiting: Set<Text>) {
+  for edit file in @files { file.settle(waiting.has(file.series)) }
+  @removals.settle(waiting)
+  @has_newcomer = false
 }
 
 // A symbolic link can't be held open, so only its time tells it from the next one with its inode.

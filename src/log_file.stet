@@ -20,7 +20,7 @@ pub type LogFile {
   pub readonly is_deleted: Bool = false,
   // If it's deleted, the files that it was last listed with, oldest first.
   last_listing: Frozen<List<FileId>>? = none,
-  // Whether it has turned up since the last view that was confirmed.
+  // Whether it has turned up since the last view in which its series was read.
   pub readonly is_new: Bool = true,
   pub readonly id: FileId,
   // Whether it held another log before this one, so that its birth doesn't date this one.
@@ -123,10 +123,11 @@ pub fn LogFile.is_open(self) -> Bool { @handle is not none }
 // The file is opened again if it has to be read.
 pub fn LogFile.close(edit self) { (@handle, @unpacker) = (none, none) }
 
-pub fn LogFile.mark_known(edit self) {
+// A file is still new for as long as its series waits.
+pub fn LogFile.settle(edit self, is_waiting: Bool) {
   // Identifying it left an unpacker behind, and a backlog of files would each hold on to one.
-  if @is_new { @unpacker = none }
-  @is_new = false
+  if @is_new and not (is_waiting and @is_unreadable) { @unpacker = none }
+  @is_new = @is_new and is_waiting
 }
 
 // Takes in what has been written since the last look.

@@ -29,7 +29,11 @@ pub type Matching {
   current: List<Size>,
   // Whether a copy may still be in the making, or a rotation under way.
   pub readonly is_unsettled: Bool = false,
-  // The position and the series of each new log that has to wait for a rotation to end.
+  // The series that can't be read for now, since a file that may hold their next lines can't be.
+  // Their logs stay as they were.
+  pub readonly waiting: Set<Text> = Set(),
+  // The position and the series of each unknown file that has to wait, for that or for a rotation
+  // to end.
   pub readonly deferred: Map<Size, Text?> = Map(),
   // The spares whose files haven't been found yet.
   missing_spares: List<Spare>,
@@ -55,17 +59,73 @@ pub fn Matching.new(
   }
 
   last_held = history.last_held()
-  for at, edit file in files { matching.recognize(edit file, at, last_held.get(file.id)) }
+  var obstacles = List<Size>()
+  for at, edit file in files {
+    if is_being_compressed(file, history, tuning) {
+      obstacles.push(at)
+      matching.is_unsettled = true
+    } else {
+      matching.recognize(edit file, at, last_held.get(file.id))
+    }
+  }
+
   for at, file in files {
     if file.is_live and not matching.is_known(files, at) { matching.active.add(file.series) }
   }
 
+  matching.find_waiting(files, obstacles)
   for at in 0..files.size {
     if not matching.is_known(files, at) { matching.identify(trail, edit files, at) }
   }
 
+  matching.keep_waiting_spares()
   matching.note_sightings(files, trail.archive.end())
   matching
+}
+
+fn is_being_compressed(file: LogFile, history: History, tuning: Tuning) -> Bool {
+  file.is_unreadable and not history.unreadable.has(file.id) and not file.is_quiet(tuning.linger)
+}
+
+// `obstacles` has the positions of the files that can't be read yet. Each holds up its own series.
+// One that may also be from another only holds that one up once it shows a sign of rotation.
+fn Matching.find_waiting(edit self, files: [LogFile], obstacles: [Size]) {
+  if obstacles.is_empty() { return }
+  var waiting = Set.of(obstacles.map(at => copy files[at].series))
+  for log in @history.logs {
+    series = log.series else continue
+    if log.whole is not none or not obstacles.any(at => @may_hold(files[at], log)) { continue }
+    if not @is_undisturbed(log, files) { waiting.add(series) }
+  }
+
+  for at, file in files {
+    if @is_known(files, at) or (file.size == 0 and not file.is_live) { continue }
+    if @active.has(file.series) and obstacles.any(other => @may_belong(files[other], file.series)) {
+      waiting.add(file.series)
+    }
+  }
+
+  @waiting = waiting
+}
+
+// A short file that nobody was watching may have been truncated, and have its banner again.
+fn Matching.is_undisturbed(self, log: Generation, files: [LogFile]) -> Bool {
+  file = files[@holders.get(log.number) else return false]
+  file.still_has(log.seen) and (@is_past_banner(log.archived.size) or not file.is_new)
+}
+
+// A log whose file hasn't been found also waits with the series that it was last named in.
+pub fn Matching.is_waiting(self, log: Generation) -> Bool {
+  if @waiting.is_empty() { return false }
+  (log.series is some(series) and @waiting.has(series))
+    or (not @holders.has(log.number) and @waiting.has(names.series(log.name)))
+}
+
+fn Matching.keep_waiting_spares(edit self) {
+  for spare in replace(edit @missing_spares, []) {
+    is_waiting = spare.series is some(series) and @waiting.has(series)
+    if is_waiting { @history.spares.push(spare) } else { @missing_spares.push(spare) }
+  }
 }
 
 pub fn Matching.log_in(self, at: Size) -> read Generation? {
@@ -114,7 +174,8 @@ pub fn Matching.take_back(
 // Returns the series of each file that has just gone with nothing left to read.
 pub fn Matching.cleared_since(self, before: History) -> List<Text> {
   logs = before.logs.filter(log => {
-    log.whole is not none and log.gone_since is none and not @holders.has(log.number)
+    is_missing = not (@holders.has(log.number) or @is_waiting(log))
+    log.whole is not none and log.gone_since is none and is_missing
   })
 
   logs.map(log => names.series(log.name)) + @missing_spares.filter_map(spare => spare.series)
@@ -193,13 +254,17 @@ fn Matching.keep_spare(edit self, index: Size, edit file: LogFile) -> Bool {
 
 // Tries each explanation for an unknown file, from the surest down.
 fn Matching.identify(edit self, trail: Trail, edit files: [LogFile], at: Size) {
+  if @waiting.has(files[at].series) { return @defer(files, at) }
+
   // Even an empty live file is a log, since it may be filled and deleted before the next look.
   if files[at].size == 0 and not files[at].is_live { return }
   if find_plain_twin(edit files, at) is some(plain) { return @set_aside(edit files, at, plain) }
 
   if @find_moved(edit files, at) is some(index) {
-    // A log that went from under its live name may have been truncated since this copy was made.
     log = @history.logs[index]
+    if @is_waiting(log) { return @defer(files, at) }
+
+    // A log that went from under its live name may have been truncated since this copy was made.
     if log.was_deleted and names.may_be_live(log.name) {
       return @continue_in(index, edit files, at)
     }
@@ -209,7 +274,7 @@ fn Matching.identify(edit self, trail: Trail, edit files: [LogFile], at: Size) {
 
   if not files[at].is_live and @recognize_spare(edit files[at]) { return }
   if @find_outrun(trail, edit files, at, :just_now) is some(index) {
-    return @end_at_copy(index, edit files[at])
+    return @end_at_copy(index, edit files, at)
   }
 
   if @find_original(edit files, at) is some(original) {
@@ -218,11 +283,13 @@ fn Matching.identify(edit self, trail: Trail, edit files: [LogFile], at: Size) {
 
   if @find_continued(edit files, at) is some(index) { return @continue_in(index, edit files, at) }
   if @find_outrun(trail, edit files, at, :earlier) is some(index) {
-    return @end_at_copy(index, edit files[at])
+    return @end_at_copy(index, edit files, at)
   }
 
   @begin_log(trail, edit files, at)
 }
+
+fn Matching.defer(edit self, files: [LogFile], at: Size) { @deferred[at] = files[at].series }
 
 // Whether the file at `at` could have taken a log over from a file that has gone. Logs that start
 // alike are told apart by their order.
@@ -431,9 +498,10 @@ fn Matching.find_outrun(self, trail: Trail, edit files: [LogFile], at: Size, los
   none
 }
 
-fn Matching.end_at_copy(edit self, index: Size, edit file: LogFile) {
-  @add_spare(edit file)
-  is_sure = @is_past_banner(file.size)
+fn Matching.end_at_copy(edit self, index: Size, edit files: [LogFile], at: Size) {
+  if @is_waiting(@history.logs[index]) { return @defer(files, at) }
+  @add_spare(edit files[at])
+  is_sure = @is_past_banner(files[at].size)
   edit log = @history.logs[index]
   if log.whole is none {
     log.doubt(:copied)
@@ -509,6 +577,7 @@ fn Matching.may_take_over(
 // lost.
 fn Matching.continue_in(edit self, index: Size, edit files: [LogFile], at: Size) {
   log = @history.logs[index]
+  if @is_waiting(log) { return @defer(files, at) }
   if not @is_past_banner(log.archived.size) and @starts_another(log, edit files, at, log.archived) {
     @history.logs[index].doubt(:lookalike)
   }
@@ -540,12 +609,17 @@ fn Matching.hand_over(edit self, index: Size, files: [LogFile], at: Size) {
 
 fn Matching.begin_log(edit self, trail: Trail, edit files: [LogFile], at: Size) {
   series = @series_of_new(files, files[at])
+  if series is some(name) and @waiting.has(name) {
+    @deferred[at] = series
+    return
+  }
+
   sign = @sign_of_missed_log(series, edit files, at)
 
   // A rotator that's moving each file up by one leaves a hole until it's done.
   may_be_shifting = sign is some(:hole) and not files[at].is_familiar(@tuning.linger)
   if may_be_shifting or @deferred.any((_, waiting) => waiting == series) {
-    (@deferred[at], @is_unsettled) = (series, true)
+    (@deferred[at], @is_unsettled) = (series, @is_unsettled or may_be_shifting)
     return
   }
 
@@ -573,7 +647,7 @@ fn Matching.begin_log(edit self, trail: Trail, edit files: [LogFile], at: Size) 
 // A rotated file can't be the next log in a series whose latest log is still live.
 fn Matching.series_of_new(self, files: [LogFile], file: LogFile) -> Text? {
   if file.is_live { return file.series }
-  for series in @active {
+  for series in @active.keys().sorted_by(name => @waiting.has(name)) {
     if @may_belong(file, series) and not @is_in_place(series, files) { return series }
   }
 
@@ -667,7 +741,9 @@ fn Matching.is_taken_for_copy(self, files: [LogFile], at: Size) -> Bool {
 
 fn Matching.note_sightings(edit self, files: [LogFile], archive_end: Size) {
   latest = @history.last_number
-  for edit log in @history.logs {
+  for index in 0..@history.logs.size {
+    if @is_waiting(@history.logs[index]) { continue }
+    edit log = @history.logs[index]
     at = @holders.get(log.number) else {
       log.gone_since = log.gone_since else latest
       continue

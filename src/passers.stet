@@ -64,4 +64,6 @@ pub fn Passers.see(edit self, found: [Text]) {
 pub fn Passers.lose_reports(edit self) { (@by_name, @moving) = (Map(), none) }
 
 // Call this once any gap has been admitted.
-pub fn Passers.settle(edit self) { @missed.clear() }
+pub fn Passers.settle(edit self, waiting: Set<Text>) {
+  @missed.retain(series => waiting.has(series))
+}

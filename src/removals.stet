@@ -3,6 +3,8 @@
 //
 // The watch begins before the first look, so it also reports the end of any rotation that was under
 // way. Those reports may come after that look, and are excused by what it found.
+//
+// A look doesn't count for a series that's `waiting`, whose evidence is kept until it's read again.
 import ./log_file { LogFile }
 import ./names
 import ./passers { Passers }
@@ -33,11 +35,14 @@ pub type Removals {
   is_moving_old_file: Bool = false,
   // The plain files that were seen to go since the last look that was settled.
   departed: List<Departure> = [],
-  // When the first look was settled.
-  started_at: MonotonicTime? = none,
-  // By series, how many files may have been compressed or cleared away just before the first look.
-  head_start: Map<Text, Int> = Map(),
+  // Once a look has been settled, the series that have been waiting at every one so far.
+  unstarted: Set<Text>? = none,
+  head_starts: Map<Text, HeadStart> = Map(),
 }
+
+// How many of a series' files may have been compressed or cleared away just before its first look,
+// and when that was settled.
+data HeadStart { files: Int = 0, since: MonotonicTime? = none }
 
 pub data Departure { file: FileId, series: Text, tail: Tail }
 
@@ -57,6 +62,8 @@ type Tally {
   survivors: Set<(FileId, Tail)> = Set(),
   // When something was last seen whose report may still be on its way.
   last_seen: MonotonicTime? = none,
+  // Whether reports were lost while its series was waiting.
+  is_incomplete: Bool = false,
 }
 
 // An excuse takes both kinds of evidence, since a gzipped file may be taken away before it's seen,
@@ -70,6 +77,14 @@ fn Tally.expects_reports(self) -> Bool {
 }
 
 pub fn Removals.new() -> Removals { Removals { passers: Passers.new() } }
+
+fn Removals.has_started(self, series: Str) -> Bool {
+  @unstarted is some(unstarted) and not unstarted.has(series)
+}
+
+fn Removals.add_head_start(edit self, series: Str) {
+  @head_starts.get_or_insert(series, HeadStart {}).files += 1
+}
 
 pub fn Removals.report(edit self, report: Report) {
   @passers.report(report)
@@ -127,19 +142,20 @@ pub fn Removals.unsee(edit self, gone: Departure) {
 
 // Notes each new compressed file whose plain one was never seen. If that one was seen, its removal
 // is too, and mustn't be excused twice.
-pub fn Removals.see_compressed(edit self, edit files: [LogFile]) {
-  if @started_at is none { @head_start.clear() }  // An earlier try may have counted them.
+pub fn Removals.see_compressed(edit self, edit files: [LogFile], waiting: Set<Text>) {
+  // An earlier try may have counted some.
+  @head_starts.retain((_, start) => start.since is not none)
   var unmatched = copy @departed
   for at in 0..files.size {
     if not (files[at].is_new and files[at].is_compressed()) or files[at].is_unreadable { continue }
-    if has_plain_beside(edit files, at) { continue }
+    if waiting.has(files[at].series) or has_plain_beside(edit files, at) { continue }
     if find_source(unmatched, edit files, at) is some(index) {
       _ = unmatched.remove(index)
       continue
     }
 
-    if @started_at is none {
-      @head_start.increment(files[at].series)
+    if not @has_started(files[at].series) {
+      @add_head_start(files[at].series)
     } else {
       edit tally = @tallies.get_or_insert(files[at].series, Tally {})
       tally.survivors.add((files[at].id, files[at].tail))
@@ -151,8 +167,9 @@ pub fn Removals.see_compressed(edit self, edit files: [LogFile]) {
 // Notes the series of each file that has gone with nothing left to read. Call `see_compressed`
 // first.
 pub fn Removals.see_cleared(edit self, cleared: [Text]) {
-  if @started_at is not none { return }
-  for series in cleared { @head_start.increment(series) }
+  for series in cleared {
+    if not @has_started(series) { @add_head_start(series) }
+  }
 }
 
 // Whether the plain form of the file at `at` is still there. A rotation may have renamed just one.
@@ -192,29 +209,46 @@ fn is_written(series: Str, files: [LogFile]) -> Bool {
 fn Removals.unexcused(self, series: Str, files: [LogFile]) -> Int {
   tally = @tallies[series]
   of_live = tally.reported.count(name => files.any(file => file.is_live and file.name == name))
-  head_start = @head_start.get(series) else 0
+  head_start = @head_starts.get(series)?.files else 0
   max(tally.surplus() - head_start, min(tally.surplus(), of_live + tally.newcomers))
 }
 
 // Returns each series in which a log may have been missed. Ask this after a look.
-pub fn Removals.missed_series(self, files: [LogFile]) -> Set<Text> {
-  total = @tallies.keys().sum(series => @unexcused(series, files))
+pub fn Removals.missed_series(self, files: [LogFile], waiting: Set<Text>) -> Set<Text> {
+  total = @tallies.keys().sum(series => {
+    unexcused = @unexcused(series, files)
+    if waiting.has(series) { min(unexcused, 0) } else { unexcused }
+  })
+
   by_tally: List<Text> = @tallies.filter_map((series, tally) => {
     // A file that's renamed out of its series and then removed is seen in one and reported in
     // another.
     has_surplus = @unexcused(series, files) > 0 and (is_written(series, files) or total > 0)
-    if has_surplus or (@are_reports_lost and tally.seen > 0) { series } else { none }
+    is_incomplete = @are_reports_lost or tally.is_incomplete
+    if has_surplus or (is_incomplete and tally.seen > 0) { series } else { none }
   })
 
-  Set.of(by_tally).union(@passers.missed)
+  Set.of(by_tally).union(@passers.missed).difference(waiting)
 }
 
 // Call this once any gap has been admitted.
-pub fn Removals.settle(edit self) {
-  @passers.settle()
-  if @are_reports_lost { @tallies.clear() }
-  @tallies.retain((_, tally) => tally.surplus() <= 0 and tally.expects_reports())
-  started_at = @started_at else Clock.monotonic()
-  if Clock.monotonic() - started_at >= report_delay { @head_start.clear() }
-  (@are_reports_lost, @departed, @started_at) = (false, [], started_at)
+pub fn Removals.settle(edit self, waiting: Set<Text>) {
+  @passers.settle(waiting)
+  @departed.retain(gone => waiting.has(gone.series))
+  if replace(edit @are_reports_lost, false) {
+    for _, edit tally in @tallies { tally.is_incomplete = true }
+  }
+
+  @tallies.retain((series, tally) => {
+    waiting.has(series)
+      or (not tally.is_incomplete and tally.surplus() <= 0 and tally.expects_reports())
+  })
+
+  now = Clock.monotonic()
+  for _, edit start in @head_starts { start.since = start.since else now }
+  @head_starts.retain((series, start) => {
+    waiting.has(series) or (start.since is some(since) and now - since < report_delay)
+  })
+
+  @unstarted = (@unstarted else waiting).intersection(waiting)
 }

@@ -48,24 +48,17 @@ pub fn Turbine.advance(edit self, archive: Archive) -> Progress {
   tag = records.escape(@name)
   history = archive.place.get(@name) else History {}
 
-  // A file that's still being compressed may hold the next lines.
-  is_compressing = @folder.files.any(file => {
-    file.is_unreadable and not history.unreadable.has(file.id) and not file.is_quiet(@tuning.linger)
-  })
-
-  if is_compressing { return Progress { batch: [], history, status: :waiting } }
-
   @folder.note_reuse(history)
   trail = Trail { archive, tag }
   var matching = Matching.new(history, trail, edit @folder.files, @tuning)
-  @folder.removals.see_compressed(edit @folder.files)
+  @folder.removals.see_compressed(edit @folder.files, matching.waiting)
   @folder.removals.see_cleared(matching.cleared_since(history))
-  for series in @folder.removals.missed_series(@folder.files) {
+  for series in @folder.removals.missed_series(@folder.files, matching.waiting) {
     matching.history.miss_log_after(history.last_number, series)
   }
 
   var pass = Pass { tag, linger: @tuning.linger }
-  pass.admit_unreadable(edit matching.history, @folder.files)
+  pass.admit_unreadable(edit matching, @folder.files)
   var spent = List<Int>()
   for number, edit file in @late_files {
     is_spent = pass.read_late_lines(edit matching, edit @folder.files, number, edit file) catch e {
@@ -85,7 +78,7 @@ pub fn Turbine.advance(edit self, archive: Archive) -> Progress {
   }
 
   @folder.confirm()
-  @folder.removals.settle()
+  @folder.settle(matching.waiting)
   @late_files.retain((number, _) => not spent.has(number))
   @put_files_away(matching)
   Progress { batch: pass.batch, history: matching.history, status }
@@ -102,7 +95,7 @@ fn Turbine.put_files_away(edit self, matching: Matching) {
 
     edit file = @folder.files[at]
     is_needed = if matching.log_in(at) is some(log) {
-      log.whole is none
+      log.whole?.size != file.size
     } else {
       matching.deferred.has(at) or not (file.is_deleted or file.is_quiet(@tuning.linger))
     }
@@ -132,11 +125,12 @@ type Pass { tag: Text, linger: Duration, batch: List<u8> = [] }
 fn Pass.is_full(self) -> Bool { @batch.size >= pass_size }
 
 // Such a file has no place among the logs, so its gap has the log number 0.
-fn Pass.admit_unreadable(edit self, edit history: History, files: [LogFile]) {
-  admitted = replace(edit history.unreadable, [])
+fn Pass.admit_unreadable(edit self, edit matching: Matching, files: [LogFile]) {
+  admitted = replace(edit matching.history.unreadable, [])
   for file in files {
     if not file.is_unreadable { continue }
-    history.unreadable.push(file.id)
+    if matching.waiting.has(file.series) and not admitted.has(file.id) { continue }
+    matching.history.unreadable.push(file.id)
     if admitted.has(file.id) { continue }
     records.add_gap(edit @batch, Origin { tag: @tag, log: 0, offset: 0 }, :unreadable, file.name)
   }
@@ -152,6 +146,7 @@ fn Pass.read_late_lines(
   edit file: LogFile,
 ) -> Bool {
   index = matching.history.logs.find_where(log => log.number == number) else return true
+  if matching.is_waiting(matching.history.logs[index]) { return false }
   file.refresh()
   is_spent = file.is_quiet(deleted_log_patience) or is_next_rotated(matching, files, index)
   if not matching.take_back(index, edit files, edit file) { return is_spent }
@@ -176,13 +171,14 @@ fn Pass.read_logs(edit self, edit matching: Matching, edit files: [LogFile]) -> 
 
   var held = List<Text?>()  // The series whose newer logs have to wait.
   for index in 0..matching.history.logs.size {
-    invariant if held.is_empty() {
+    invariant if held.is_empty() and matching.waiting.is_empty() {
       every log in matching.history.logs[..index] {
         is_owed_nothing(log, matching.holders.has(log.number))
       }
     }
 
     if held.has(matching.history.logs[index].series) { continue }
+    if matching.is_waiting(matching.history.logs[index]) { continue }
     has_moved_on = is_superseded(matching, files, index)
     holder = copy matching.holders.get(matching.history.logs[index].number)
     is_outlived =
@@ -195,7 +191,8 @@ fn Pass.read_logs(edit self, edit matching: Matching, edit files: [LogFile]) -> 
     }
   }
 
-  if matching.is_unsettled or not held.is_empty() { :waiting } else { :caught_up }
+  is_waiting = matching.is_unsettled or not (held.is_empty() and matching.waiting.is_empty())
+  if is_waiting { :waiting } else { :caught_up }
 }
 
 spec fn is_owed_nothing(log: Generation, has_file: Bool) -> Bool {

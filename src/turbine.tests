@@ -919,3 +919,47 @@ test "a log that's gzipped while it waits for its number still gets its late lin
   writer.add("late\n")
   expect follower.settle() == "late"
 }
+
+test "a half-written .gz that's named after no log holds up one that may have been rotated to it"
+    with FileInfo = Births {} {
+  (start, is_restarted) = each(("B\na\n", false), ("B\na\n", true), ("B\n", true))
+  var follower = following(start)
+  if is_restarted { follower.restart() }
+  append("wt.log", "b\n")
+  packed = gzip.compress(io.read(path("wt.log")))
+  append("old.log.1.gz", packed[..12])
+  is_deleted = each(false, true)
+  if is_deleted { delete("wt.log") } else { truncate("wt.log") }
+  append("wt.log", "B\nc\n")
+  expect follower.passes(2, 1s) == ""
+  append("old.log.1.gz", packed[12..])
+  doubt = if start == "B\n" { "<lookalike> " } else { "" }
+  expect follower.settle()
+    == if is_deleted and not is_restarted { "b B c" } else { "{doubt}b <copied> B c" }
+}
+
+test "a copy of a waiting log doesn't land under another name" with FileInfo = Births {} {
+  var follower = following("B\nlong line\n")
+  packed = gzip.compress("B\nz\n")
+  append("wt.log.1.gz", packed[..12])
+  append("wt.log", "a\n")
+  duplicate("wt.log", each("backup.log", "backup.log.1"))
+  expect follower.passes(2, 1s) == ""
+  append("wt.log.1.gz", packed[12..])
+  expect follower.settle() == "a B z <copied>"
+}
+
+test "a log that's missed while its series waits has its gap afterwards" with FileInfo = Births {} {
+  var follower = following("B\na\n")
+  append("wt.log.9.gz", gzip.compress("B\nz\n")[..12])
+  are_reports_lost = each(false, true)
+  for contents in ["B\nb\n", "B\nc\n"] {
+    delete("wt.log")
+    if not are_reports_lost { follower.turbine.folder.removals.report(:removed("wt.log")) }
+    append("wt.log", contents)
+  }
+
+  if are_reports_lost { follower.turbine.folder.removals.lose_reports() }
+  expect follower.passes(4, 1s) == ""
+  expect follower.settle() == "<unreadable> <missed> B c"
+}
