@@ -719,3 +719,51 @@ test "a log doesn't wait for another's .gz to be written" {
     expect archived().words().filter(word => not word.starts_with("<")).join(" ") == "B w1 w2 alarm"
   })
 }
+
+test "a log doesn't wait for another that may not be read" {
+  on_farm(() => {
+    append("wt.log", "B\nw1\n")
+    follower = start_command("farm out")
+    wait(1s)
+    main_host().pause(1s)
+    append("service.log", "visit\n")
+    file_details.chmod(path("service.log"), 0)
+    wait(2s)
+    append("wt.log", "w2\n")
+    wait(7s)
+    truncate("wt.log")
+    wait(1s)
+    expect archived() == "B w1 w2 <lost>"
+    file_details.chmod(path("service.log"), 0o644)
+    wait(2s)
+    expect archived() == "B w1 w2 <lost> visit"
+    expect follower.stderr().count("can't read turbine T1") == 1
+  })
+}
+
+test "a single run gathers the other logs, reports each file that it can't read, and fails" {
+  on_farm(() => {
+    forbidden: List<Text> = ["alarm.log.1", "service.log"]
+    for name in forbidden + ["alarm.log", "wt.log"] { append(name, "{name}\n") }
+    for name in forbidden { file_details.chmod(path(name), 0) }
+    result = gather()
+    expect result.exit_code == 1 and archived() == "wt.log"
+    expect forbidden.all(name => result.stderr.count(name) == 1)
+    expect result.stderr.lines().size == 2
+
+    for name in forbidden { file_details.chmod(path(name), 0o644) }
+    expect gather() == CommandResult {}
+    expect archived() == "wt.log alarm.log.1 <copied> service.log alarm.log"
+  })
+}
+
+test "a subfolder that can't be listed stops its turbine" {
+  on_farm(() => {
+    write_file("farm/T1/old/wt.log.1", "a\n")
+    append("wt.log", "b\n")
+    file_details.chmod(path("old"), 0)
+    expect gather().exit_code == 1 and archived() == ""
+    file_details.chmod(path("old"), 0o755)
+    expect gather().exit_code == 0 and archived() == "a <copied> b"
+  })
+}
