@@ -12,7 +12,7 @@ import ./controller {
 import ./matching { Tuning }
 import ./records { Gap }
 import ./removals { Report }
-import ./turbine { Turbine }
+import ./turbine { Progress, Turbine }
 
 with Fs, Disk, FileInfo, FileControl = FakeDisk.new(), Log = FakeLog.new()
 
@@ -272,8 +272,74 @@ fn read_records() -> List<Record> {
   })
 }
 
+type ReadCount = Int where 0 <= it <= 12
+
+// What keeps the follower from a file: its mode, or a disk that fails after some reads in each
+// look.
+type Hindrance = forbidden | bad_disk(ReadCount)
+
+// Picks some of a controller's files: the live one, the newest rotation and the older ones.
+data Trouble { hindrance: Hindrance, hits: [Bool; 3] }
+
+fn Trouble.victims(self, live: Str) -> List<io.Entry> {
+  io.list("farm/T1").filter(entry => {
+    suffix = entry.name.strip_prefix(live) else return false
+    @hits[if suffix == "" { 0 } else if suffix == ".1" or suffix == ".1.gz" { 1 } else { 2 }]
+  })
+}
+
+// By inode, how many more reads of each bad file will work.
+type BadDisk { reads_left: Map<Int, Int> }
+
+BadDisk is Disk {
+  fn read_at(edit self, f: system.OpenFile, at: Int, edit into: [u8]) -> Disk.read_at {
+    if Disk.stat_file(f) is :ok(stat) and edit @reads_left.get(stat.inode) is some(left) {
+      if left == 0 { return :failed(:other) }
+      left -= 1
+    }
+
+    Disk.read_at(f, at, edit into)
+  }
+
+  forward open, open_like, open_to_change, open_above, save_target, draft, draft_in_turn, draft_like
+  forward create_to_replace, publish, copy_range, read_at_yielding, write_at, sync, sync_yielding
+
+  forward resize,
+    reserve,
+    truncate_and_reopen,
+    size,
+    stat_file,
+    lock,
+    is_locked,
+    sync_parent,
+    unlink
+
+  forward keep_open, free_space, close, real_path
+}
+
+// Returns none if the whole turbine fails. The controller's own calls aren't hindered.
+fn Trouble.advance(self, live: Str, edit turbine: Turbine, archive: Archive) -> Progress? {
+  victims = @victims(live)
+  var disk = BadDisk { reads_left: Map() }
+  for victim in victims {
+    match @hindrance {
+      :forbidden => file_details.chmod(path(victim.name), 0)
+      :bad_disk(reads) => disk.reads_left[victim.stat.inode] = reads
+    }
+  }
+
+  progress: Progress? = with Disk = edit disk {
+    turbine.advance(archive) catch _ { none }
+  }
+
+  for victim in victims { file_details.chmod(path(victim.name), 0o644) }
+  progress
+}
+
 type Follower {
   tuning: Tuning,
+  // The live name of a controller, and what's wrong with its files.
+  trouble: (Text, Trouble)? = none,
   // Whether each look comes just before the reports of what it sees, as it may on a busy farm.
   are_reports_late: Bool = false,
   was_killed: Bool = false,
@@ -299,7 +365,11 @@ fn Follower.look(edit self) {
   if not @are_reports_late { @take_reports() }
   edit archive = @archive else panic("it's opened before each step")
   edit turbine = @turbine else panic("it was just started")
-  progress = turbine.advance(archive)
+  progress = match @trouble {
+    some((live, trouble)) => trouble.advance(live, edit turbine, archive) else return
+    none => turbine.advance(archive)
+  }
+
   for log in progress.history.logs { @log_names[log.number] = log.name }
   archive.add("T1", progress.batch, progress.history)
   @take_reports()
@@ -675,8 +745,8 @@ fn Follower.summary_of(self, live: Str) -> Text {
   summarize(own)
 }
 
-// The follower's steps are the same whoever has the turn.
-type Turn = own(Step) | neighbor(Step)
+// The follower's steps are the same whoever has the turn. The trouble is with the neighbor's files.
+type Turn = own(Step) | neighbor(Step) | trouble(Trouble?)
 
 // Returns a summary of the first writer's records. Each writer begins its log at its first turn, so
 // either may come first.
@@ -691,6 +761,7 @@ fn play_beside(
     match turn {
       :own(step) => follower.take_turn(edit writer, step)
       :neighbor(step) => follower.take_turn(edit neighbor, step)
+      :trouble(trouble) => follower.trouble = trouble.map(it => (copy neighbor.live, it))
     }
   }
 
@@ -731,6 +802,8 @@ test "a log has the same lines, fragments and gaps beside another as it has alon
   is_banner_known: Bool,
   births: Births,
 ) {
+  sim.set_max_delay(0ms)  // Trouble takes more calls, and gaps depend on times.
+
   // With no births, gaps depend on which inodes are reused, and a followed neighbor's are held
   // open.
   frees_inodes = births.are_kept
@@ -808,6 +881,37 @@ test "a neighbor's copy that has gone lends a log neither its inode nor its cont
 
   expect play_on_new_disk(writer, neighbor, turns, false, Births { are_kept: is_bare })
     == if is_bare { "B <lookalike>" } else { "B 1 <copied> B 2" }
+}
+
+type TroubledStep = step(Step) | trouble(Trouble?)
+
+test "a log whose own files can't be read for a while still lands once and in order" (
+  style: Style,
+  habits: Habits,
+  steps: List<TroubledStep>,
+  is_banner_known: Bool,
+  births: Births,
+) with FileInfo = births {
+  var writer = Controller { style, habits, has_bare_banners: false }
+  var follower = Follower.new(is_banner_known)
+  writer.begin_log()
+  for step in steps_of(:save) { follower.take_step(edit writer, step) }
+  for troubled in steps {
+    match troubled {
+      :step(:change_style) => {}  // As `script` says, that needs a look that works.
+      :step(step) => follower.take_step(edit writer, step)
+      :trouble(trouble) => follower.trouble = trouble.map(it => (copy writer.live, it))
+    }
+  }
+
+  follower.trouble = none
+  for step in last_steps { follower.take_step(edit writer, step) }
+  summary = summarize(io.read("out/archive.tsv"))
+  expect_once_in_order(writer, summary)
+  expect_gaps_in_place(writer, summary)
+  if style is :rename and steps.all(step => step is not :step(:expire | :linger)) {
+    expect not summary.contains("<missed>")
+  }
 }
 
 type Link = hard | symbolic
