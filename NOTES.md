@@ -11,7 +11,6 @@ These can land lines twice, or out of order:
 - Do any controllers go round a ring of live names? A file that was reused before the follower first saw it may land too early. Trusting times alone would mend that, and put a log with a late writer too late.
 
 These keep lines waiting:
-- Should a log wait for trouble with another series' file? Today it waits while that one's `.gz` is being written, and for as long as any file in the folder can't be read. If it's truncated or deleted in that time, it loses more lines than it would have alone, which strains rule 8. The alternative is to follow each series apart, and so not to see a log that's renamed from one into another.
 - Should a new log wait for a renamed one that's never quiet? Today it waits for ever, to keep the order, and `--once` gives up. The alternative is a limit, after which lines land out of order.
 - Should the lines before the damage in a `.gz` be saved? Today none of that file lands, and it has an `unreadable` gap. They'd have no checksum to vouch for them.
 
@@ -23,7 +22,7 @@ These keep lines waiting:
 5. Half a line is never passed off as a whole one.
 6. Neither a kill, a power cut nor a second follower breaks these rules, or changes what has landed.
 7. The follower never changes a turbine's files.
-8. Another log beside a turbine's own, short of the limit in README.md, never costs it a line or a gap.
+8. Another log beside a turbine's own, short of the limit in README.md, never costs it a line or a gap, even if its files are unreadable or half written.
 9. Compressing a rotated file whose lines all land doesn't make the archive say that a log was missed.
 10. A lock or pid file adds no record and holds nothing up, however it comes and goes.
 11. Within the limit in README.md, a deleted log's late lines land once, and add no gap.
@@ -65,4 +64,4 @@ These keep lines waiting:
 - Hidden files, lost+found and symbolic links are ignored. A turbine whose folder is renamed is a new turbine, even if a link is left in its place.
 - A tab, a newline or a backslash in a turbine's name is written as `\t`, `\n` or `\\`.
 - A turbine's first look opens all of its files at once, so the hard limit on open files has to be above their number. If it isn't, the follower exits with 1.
-- A turbine with a file or a subfolder that can't be read is logged once and tried again, while the others go on. If the farm itself can't be listed, the follower exits with 1.
+- A file or a subfolder that can't be read is tried again every half second, and is logged again if its name or its failure changes. If the farm itself can't be listed, the follower exits with 1.

@@ -18,7 +18,7 @@ Each folder in the farm is a turbine. Its live log is named `SOMETHING.log`, and
 | `--linger 5s` | How long a rotated file has to be quiet before the next log is read, unless Linux says that its writer has closed it |
 | `--banner-bytes 65536` | The most bytes that two different logs can start with in common. If lines have timestamps, set it to the banner's size plus one line, and fewer files are in doubt |
 
-It exits with 0 when it's done or told to stop, 2 for a wrong command line, and 1 for any other failure, such as a second follower, a full disk or, with `--once`, a turbine that it couldn't read, or whose rotation still hadn't ended after a minute and four times `--linger`.
+It exits with 0 when it's done or told to stop, 2 for a wrong command line, and 1 for any other failure, such as a second follower, a full disk or, with `--once`, a file that it couldn't read, or a turbine whose rotation still hadn't ended after a minute and four times `--linger`.
 
 ## Deleted logs
 
@@ -32,7 +32,7 @@ Two ways of rotating repeat lines, since files are only compared from their firs
 
 **A new log succeeds an older one only if their names are the same apart from their numbers.** Such logs make up a *series*. So `wt-20270102.log` succeeds `wt-20270101.log`, which is then finished: its unended last line becomes a fragment, and it can be cleared away with no gap. Any other log, such as `service.log` beside `wt.log`, merely sits beside it, and each is followed as if it were alone. A word that starts with a digit, after a `.`, `-` or `_`, counts as a number, and those three marks count as the same.
 
-A log only waits for files that may be from its own series. While such a `.gz` is half written, the series waits, and the others carry on.
+A log only waits for files that may be from its own series. While one of those can't be read, or is a half-written `.gz`, that series waits and the others carry on. A file that can't be read is reported once and tried again. **A subfolder that can't be listed stops its whole turbine,** since it may hold any log's rotations.
 
 The limit is that only the names decide:
 - Logs that are written side by side, but are named like `can1.log` and `can2.log`, are taken for one series. Lines that are added to the older one still land, but if it's deleted or truncated, some may go with no gap, and a half-written line may also land as a fragment.
@@ -75,6 +75,6 @@ A file is known by its inode, its time of birth and a CRC-64 of all that has bee
 - Generated cases cover copies that turn up late, links, lock files, rings of live names, late writers, late lines in deleted logs, and each way in which an unseen log can leave its folder.
 - The real `main` meets a kill, a power cut, a failing disk, a rotation and the end of a gzip at each file operation.
 - The built program is killed while real files rotate, and restarted while 30 turbines run the real gzip. It also gathers a year of hourly logs, and files from each packer on the machine. slow/endless_writer.sh, which takes over a minute, has to be run by hand.
-- That another log costs a turbine's own nothing is tested by comparing random runs with and without one. In those runs either one's `.gz` may be half written.
+- That another log costs a turbine's own nothing is tested by comparing random runs with and without one. In those runs either one's `.gz` may be half written, and the other log's files may be forbidden or on a failing disk.
 
 **Enforced at run time:** the follower can only read the farm, and only write in the archive's folder.

@@ -28,8 +28,8 @@ pub type Farm {
   turbines: Map<Text, Turbine> = Map(),
   // The turbines to look at in the next round.
   due: Set<Text> = Set(),
-  // The latest failure of each turbine that can't be read, so that it's only logged once.
-  troubles: Map<Text, io.Error> = Map(),
+  // The latest failures of each turbine that can't all be read, so that each is only logged once.
+  troubles: Map<Text, List<io.Error>> = Map(),
   // The files and links at the top of the farm that have been logged.
   ignored: Set<Text> = Set(),
 }
@@ -38,7 +38,8 @@ pub fn Farm.new(top: Path, take archive: Archive, tuning: Tuning) -> Farm {
   Farm { top, tuning, archive }
 }
 
-// Gathers what's there now. Returns false if some turbine couldn't be read, or kept it waiting.
+// Gathers what's there now. Returns false if some file couldn't be read, or a turbine kept it
+// waiting.
 pub fn Farm.catch_up(edit self) -> Bool {
   @sweep()
 
@@ -118,7 +119,7 @@ fn Farm.run_round(edit self) -> Duration {
     if tasks.is_canceled() { return 0s }
     @note(watcher.Inbox.drain())  // A round can be long, and a look goes by the reports so far.
     status = @visit(name)
-    if status is not :caught_up { @due.add(name) }
+    if status is :waiting | :behind { @due.add(name) }
     if status is :behind { is_behind = true }
     if @archive.batch.size >= batch_size { @commit() }
   }
@@ -142,12 +143,20 @@ fn Farm.visit(edit self, name: Str) -> Status {
 
   progress = @turbines[name].advance(@archive) catch e {
     if e.reason is :changed | :canceled { return :waiting }
-    if @troubles.get(name) != e { Log.line("follower: can't read turbine {name}: {e}") }
-    @troubles[name] = e
-    return :caught_up
+    @report(name, [e])
+    return :stalled
   }
 
-  _ = @troubles.swap_remove(name)
+  @report(name, progress.troubles)
   @archive.add(name, progress.batch, progress.history)
   progress.status
+}
+
+fn Farm.report(edit self, name: Str, troubles: [io.Error]) {
+  reported = @troubles.swap_remove(name) else []
+  for trouble in troubles {
+    if not reported.has(trouble) { Log.line("follower: can't read turbine {name}: {trouble}") }
+  }
+
+  if not troubles.is_empty() { @troubles[name] = copy troubles }
 }

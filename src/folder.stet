@@ -69,13 +69,26 @@ pub fn Folder.look(edit self) {
   @sort()
   for at in reverse 0..@files.size {
     @files[at].refresh() catch e {
+      @files[at].note_trouble(e)
+
       // Over NFS, deleting a file makes it unreadable for good, even while it's open here.
-      if not @files[at].is_deleted or e.reason is :changed | :canceled { fail e }
-      _ = @files.remove(at)
+      if @files[at].is_deleted { _ = @files.remove(at) }
     }
   }
 
   @sort()
+}
+
+// Takes a failure for the trouble of the file that it names. Passes it on if there's no such file.
+pub fn Folder.blame(edit self, failure: io.Error) {
+  var has_culprit = false
+  for edit file in @files {
+    if file.trouble is not none or not file.is_named_in(failure) { continue }
+    file.note_trouble(failure)
+    has_culprit = true
+  }
+
+  if not has_culprit { fail failure }
 }
 
 // A controller may go round a ring of live names, and truncate each file when its turn comes again.
@@ -83,7 +96,7 @@ pub fn Folder.note_reuse(edit self, history: History) {
   var has_any = false
   last_held = history.last_held()
   for edit file in @files {
-    if not file.is_current() { continue }
+    if not file.is_current() or file.trouble is not none { continue }
     earlier = history.logs[last_held.get(file.id) else continue]
     if file.starts_with(earlier.archived) { continue }
     file.mark_reused()
@@ -165,7 +178,9 @@ fn sort_by_age(edit files: List<LogFile>) {
 // Fails with `changed` if a file was created, renamed, deleted or truncated since the look.
 pub fn Folder.confirm(edit self) {
   is_unchanged = identities(list_logs(@path)) == identities(@listing)
-  if not (is_unchanged and @files.all(file => file.is_intact())) { fail io.error(@path, :changed) }
+  if not (is_unchanged and @files.all(file => file.trouble is not none or file.is_intact())) {
+    fail io.error(@path, :changed)
+  }
 }
 
 // Call this once a view has been confirmed. What it showed of the `waiting` series is kept for

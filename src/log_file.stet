@@ -28,6 +28,8 @@ pub type LogFile {
   // Whether it's compressed, and is incomplete, damaged or in an unknown format. Its size is
   // then 0.
   pub readonly is_unreadable: Bool = false,
+  // Why it couldn't be opened or read in this look. Nothing is then known of its contents.
+  pub readonly trouble: io.Error? = none,
   // Its size once it's unpacked. Nothing past this is read until the next look.
   pub readonly size: Size = 0,
   pub readonly tail: Tail = Tail {},
@@ -55,24 +57,46 @@ pub type LogFile {
 
 // Fails with `changed` unless the name still leads to the file that was `listed`.
 pub fn LogFile.open(listed: io.WalkEntry, is_live: Bool) -> LogFile {
-  handle = open_same(listed.path, listed.stat)
-  born = match FileInfo.id_of(handle.handle) {
+  var file = LogFile {
+    name: listed.name,
+    series: names.series(listed.name),
+    is_live,
+    id: FileId { inode: listed.stat.inode, born: none },
+    changed_at: Clock.monotonic(),
+    first_seen: Clock.monotonic(),
+    path: listed.path,
+    stat: io.Stat { ..listed.stat, size: 0 },  // So `refresh` takes all of its bytes for new.
+    handle: none,
+  }
+
+  file.open_and_identify() catch e { file.note_trouble(e) }
+  file
+}
+
+fn LogFile.open_and_identify(edit self) {
+  handle = open_same(@path, @stat)
+  @id.born = match FileInfo.id_of(handle.handle) {
     :ok(identity) => identity.created
     :unsupported => none
     :failed(reason) => fail handle.error(reason)
   }
 
-  LogFile {
-    name: listed.name,
-    series: names.series(listed.name),
-    is_live,
-    id: FileId { inode: listed.stat.inode, born },
-    changed_at: Clock.monotonic(),
-    first_seen: Clock.monotonic(),
-    path: listed.path,
-    stat: io.Stat { ..listed.stat, size: 0 },  // So `refresh` takes all of its bytes for new.
-    handle,
-  }
+  @handle = handle
+}
+
+// Passes the failure on if it says nothing about this file.
+pub fn LogFile.note_trouble(edit self, failure: io.Error) {
+  if failure.reason is :changed | :canceled | :too_many { fail failure }
+  @trouble = failure
+}
+
+// A failure has the name that the file was opened by, and may have a note after that.
+pub fn LogFile.is_named_in(self, failure: io.Error) -> Bool {
+  has_path(failure, @changed().path) or (@handle is some(handle) and has_path(failure, handle.name))
+}
+
+fn has_path(failure: io.Error, path: Str) -> Bool {
+  failure.path == path or failure.path.starts_with("{path} (")
 }
 
 fn open_same(path: Path, expected: io.Stat) -> io.File {
@@ -82,13 +106,15 @@ fn open_same(path: Path, expected: io.Stat) -> io.File {
 }
 
 // Once a file is closed, another can get its inode, so then any difference makes it a new one.
+// One that can't be opened only has its inode to go by.
 pub fn LogFile.is_same(self, listed: io.WalkEntry) -> Bool {
-  if @is_open() { return @stat.is_same_file(listed.stat) }
+  if @is_open() or @trouble is not none { return @stat.is_same_file(listed.stat) }
   @stat == listed.stat and (listed.name == @name or not names.may_be_live(listed.name))
 }
 
 // Whether this is a file that was closed with this tail, and not another that has its inode.
 pub fn LogFile.continues(self, id: FileId, tail: Tail) -> Bool {
+  if @trouble is not none { return @id.inode == id.inode }
   @id == id and (id.born is not none or @still_has(tail))
 }
 
@@ -132,6 +158,8 @@ pub fn LogFile.settle(edit self, is_waiting: Bool) {
 
 // Takes in what has been written since the last look.
 pub fn LogFile.refresh(edit self) {
+  if @trouble is not none and not @is_open() { @open_and_identify() }
+  @trouble = none
   stat = @handle?.stat() else return
   if not @is_intact() {
     @forget_contents()
@@ -325,7 +353,7 @@ pub fn LogFile.remember(edit self, prefix: Fingerprint) {
 }
 
 pub fn LogFile.starts_with(edit self, prefix: Fingerprint) -> Bool {
-  prefix.size <= @size and @fingerprint(prefix.size) == prefix
+  @trouble is none and prefix.size <= @size and @fingerprint(prefix.size) == prefix
 }
 
 pub fn LogFile.whole(edit self) -> Fingerprint { @fingerprint(@size) }

@@ -61,7 +61,9 @@ pub fn Matching.new(
   last_held = history.last_held()
   var obstacles = List<Size>()
   for at, edit file in files {
-    if is_being_compressed(file, history, tuning) {
+    if file.trouble is not none {
+      obstacles.push(at)
+    } else if is_being_compressed(file, history, tuning) {
       obstacles.push(at)
       matching.is_unsettled = true
     } else {
@@ -435,7 +437,7 @@ fn Matching.any_live_for(
 }
 
 fn is_prefix(edit files: [LogFile], short: Size, long: Size) -> Bool {
-  if files[short].size > files[long].size { return false }
+  if files[short].trouble is not none or files[short].size > files[long].size { return false }
 
   // Most files differ early, so this compares ever longer prefixes.
   var size: Size = 128

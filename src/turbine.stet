@@ -1,4 +1,5 @@
 // Turns what's new in one turbine's folder into records, in the turbine's order.
+import io
 import ./archive { Archive }
 import ./folder { Folder }
 import ./log_file { LogFile, reads_agree_with }
@@ -14,12 +15,13 @@ const pass_size = 4 << 20
 // too.
 const deleted_log_patience = 1h
 
-// From least to most urgent. A turbine is `waiting` for a rotation to end, and `behind` if there's
-// more to read at once.
-pub type Status = caught_up | waiting | behind
+// From least to most urgent. A turbine is `stalled` if all that's left waits for a file that can't
+// be read, `waiting` for a rotation to end, and `behind` if there's more to read at once.
+pub type Status = caught_up | stalled | waiting | behind
 
-// The records and the history have to be committed together.
-pub data Progress { batch: List<u8>, history: History, status: Status }
+// The records and the history have to be committed together. `troubles` says why each file that
+// couldn't be read wasn't.
+pub data Progress { batch: List<u8>, history: History, status: Status, troubles: List<io.Error> }
 
 pub type Turbine {
   name: Text,
@@ -45,6 +47,19 @@ pub fn Turbine.advance(edit self, archive: Archive) -> Progress {
   claim before records.add_gap(_, origin, _, _) { origin.tag == records.escape(old @name) }
 
   @folder.look()
+
+  // If a file fails halfway, the other series get another try without it.
+  loop {
+    return @read_view(archive) catch e {
+      @folder.blame(e)
+      continue
+    }
+  }
+}
+
+fn Turbine.read_view(edit self, archive: Archive) -> Progress {
+  claim if succeeds { Folder.confirm returned _ }
+
   tag = records.escape(@name)
   history = archive.place.get(@name) else History {}
 
@@ -81,7 +96,8 @@ pub fn Turbine.advance(edit self, archive: Archive) -> Progress {
   @folder.settle(matching.waiting)
   @late_files.retain((number, _) => not spent.has(number))
   @put_files_away(matching)
-  Progress { batch: pass.batch, history: matching.history, status }
+  troubles = @folder.files.filter_map(file => copy file.trouble)
+  Progress { batch: pass.batch, history: matching.history, status, troubles }
 }
 
 // Closes the files that have nothing more to give, apart from those that may get late lines.
@@ -128,6 +144,12 @@ fn Pass.is_full(self) -> Bool { @batch.size >= pass_size }
 fn Pass.admit_unreadable(edit self, edit matching: Matching, files: [LogFile]) {
   admitted = replace(edit matching.history.unreadable, [])
   for file in files {
+    // It may be one of these, but its time of birth can't be asked for.
+    if file.trouble is not none {
+      matching.history.unreadable.extend(admitted.filter(id => id.inode == file.id.inode))
+      continue
+    }
+
     if not file.is_unreadable { continue }
     if matching.waiting.has(file.series) and not admitted.has(file.id) { continue }
     matching.history.unreadable.push(file.id)
@@ -186,13 +208,13 @@ fn Pass.read_logs(edit self, edit matching: Matching, edit files: [LogFile]) -> 
     edit log = matching.history.logs[index]
     match @take_turn(edit log, edit files, holder, Succession { has_moved_on, is_outlived }) {
       :behind => return :behind
-      :waiting => held.push(log.series)
+      :waiting | :stalled => held.push(log.series)
       :caught_up => {}
     }
   }
 
-  is_waiting = matching.is_unsettled or not (held.is_empty() and matching.waiting.is_empty())
-  if is_waiting { :waiting } else { :caught_up }
+  if matching.is_unsettled or not held.is_empty() { return :waiting }
+  if matching.waiting.is_empty() { :caught_up } else { :stalled }
 }
 
 spec fn is_owed_nothing(log: Generation, has_file: Bool) -> Bool {
