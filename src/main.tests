@@ -767,3 +767,24 @@ test "a subfolder that can't be listed stops its turbine" {
     expect gather().exit_code == 0 and archived() == "a <copied> b"
   })
 }
+
+test "a file that goes before it could be read leaves a gap, even between two runs" {
+  on_farm(() => {
+    append("wt.log", "w1\n")
+    append("service.log", "visit\n")
+    file_details.chmod(path("service.log"), 0)
+    if each(false, true) {
+      _ = start_command("farm out")
+      wait(5s)
+      delete("service.log")
+      wait(5s)
+    } else {
+      expect gather().exit_code == 1
+      delete("service.log")
+      for _ in 0..2 { expect gather() == CommandResult {} }
+    }
+
+    expect archived() == "w1 <lost>"
+    expect (read_file("out/archive.tsv") else "").ends_with("(service.log)\n")
+  })
+}
