@@ -1,3 +1,4 @@
+import file_details
 import gzip
 import io
 import system { FakeDisk, FakeLog }
@@ -962,4 +963,70 @@ test "a log that's missed while its series waits has its gap afterwards" with Fi
   if are_reports_lost { follower.turbine.folder.removals.lose_reports() }
   expect follower.passes(4, 1s) == ""
   expect follower.settle() == "<unreadable> <missed> B c"
+}
+
+// What happens to a file while the follower may not read it, and how that ends.
+type Meanwhile = grow | rename | look | restart
+type Outcome = allowed | deleted | moved_out | renamed_over | made_again | truncated
+
+// With `is_behind_another`, the file can be read, but waits for an older one that can't.
+test "a file that couldn't be read has one gap if its lines have gone, and otherwise none" (
+  was_read_before: Bool,
+  is_behind_another: Bool,
+  meanwhile: List<Meanwhile>,
+  outcome: Outcome,
+  is_restarted: Bool,
+) with FileInfo = Births {} {
+  var name = "service.log", written = "old visit"
+  if is_behind_another { append("service.log-0", "") }
+  if was_read_before { append(name, "old\n") }
+  var follower = following("B\n")
+  follower.restart()
+  append(name, if was_read_before { "visit\n" } else { "old\nvisit\n" })
+  file_details.chmod(path(if is_behind_another { "service.log-0" } else { name }), 0)
+  expect follower.pass() == ""
+
+  mode = if is_behind_another { 0o644 } else { 0 }
+  for at, event in meanwhile {
+    match event {
+      :grow => {
+        file_details.chmod(path(name), 0o644)
+        append(name, "more\n")
+        file_details.chmod(path(name), mode)
+        written.add(" more")
+      }
+      :rename => {
+        rename(name, "service.log-{at + 1}")
+        name = "service.log-{at + 1}"
+        append("service.log", "")
+      }
+      :look => expect follower.pass() == ""
+      :restart => follower.restart()
+    }
+  }
+
+  if is_restarted { follower.restart() }
+  if is_behind_another { file_details.chmod(path("service.log-0"), 0o644) }
+  file_details.chmod(path(name), 0o644)
+  match outcome {
+    :allowed => {}
+    :deleted => delete(name)
+    :moved_out => io.rename(path(name), "shipped")
+    :truncated => truncate(name)
+    :renamed_over => {
+      append(".new", "")
+      rename(".new", name)
+    }
+    :made_again => {
+      delete(name)
+      append(name, "x".repeat(written.size + 1))
+    }
+  }
+
+  var added = follower.settle()
+  follower.restart()
+  added += follower.settle()
+  has_all = added == if was_read_before { written.trim_prefix("old ") } else { written[..] }
+  expect has_all or outcome is not :allowed
+  expect has_all or added.count("<lost>") == 1
 }
