@@ -11,6 +11,7 @@ These can land lines twice, or out of order:
 - Do any controllers go round a ring of live names? A file that was reused before the follower first saw it may land too early. Trusting times alone would mend that, and put a log with a late writer too late.
 
 These keep lines waiting:
+- Should a log wait for an unreadable file whose rotated name matches no log, such as `alarm.log.1` with no `alarm.log`? It may be any log's rotation, so today each series waits for it from its next rotation on, and a new or short log waits from the start of a run. The alternative is not to wait, and to have lines land out of order if it was one.
 - Should a new log wait for a renamed one that's never quiet? Today it waits for ever, to keep the order, and `--once` gives up. The alternative is a limit, after which lines land out of order.
 - Should the lines before the damage in a `.gz` be saved? Today none of that file lands, and it has an `unreadable` gap. They'd have no checksum to vouch for them.
 
@@ -51,6 +52,8 @@ These keep lines waiting:
 - The follower has a head start for two seconds after its first look at a turbine. Each file that this look found compressed, or gone with nothing left to read, excuses the unseen removal of one rotated file that was there from the start, or was gzipped. So a log that's copied and truncated may have no gap of its own, if the copy is made, gzipped and moved out of the folder unseen in that time. And a file that's both made and deleted in that time may get a needless one.
 - A file that gets a live name, and is then deleted, renamed over, hidden or moved out of the folder before a look has found it, has a `missed` gap. One that only just lasts for a look may get a needless one. A rotator's copy that comes and goes unseen only has that gap if it's deleted, and may not within two seconds of another file in its series being moved out or renamed over.
 - A rotated file's own `.gz` may sit beside it, as after `gzip -k`, and only the plain one is read. A short `.gz` gets a `lookalike` gap unless it has both that file's name and its time.
+- A file that can't be read, or waits for one that can't, has a `lost` gap if it leaves the folder or shrinks first, even if a copy of it lands later. That gap has the log number 0, unless the file was known as an unfinished log.
+- On a disk with no times of birth, such a file is taken to be still there if one in its series has its inode, and is no shorter.
 - If a log is in doubt for two reasons at once, it may get only the first one's gap.
 - On a disk with no times of birth, a rotated file that's deleted and made again at once, with the same inode and bytes, may get a needless `missed` gap.
 - Zero bytes at the start of a log are skipped, since a writer that keeps its position leaves them after a truncation.

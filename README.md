@@ -32,7 +32,7 @@ Two ways of rotating repeat lines, since files are only compared from their firs
 
 **A new log succeeds an older one only if their names are the same apart from their numbers.** Such logs make up a *series*. So `wt-20270102.log` succeeds `wt-20270101.log`, which is then finished: its unended last line becomes a fragment, and it can be cleared away with no gap. Any other log, such as `service.log` beside `wt.log`, merely sits beside it, and each is followed as if it were alone. A word that starts with a digit, after a `.`, `-` or `_`, counts as a number, and those three marks count as the same.
 
-A log only waits for files that may be from its own series. While one of those can't be read, or is a half-written `.gz`, that series waits and the others carry on. A file that can't be read is reported once and tried again. **A subfolder that can't be listed stops its whole turbine,** since it may hold any log's rotations.
+A log only waits for files that may be from its own series. While one of those can't be read, or is a half-written `.gz`, that series waits and the others carry on. A file that can't be read is reported once and tried again, and has a `lost` gap if it goes first, even between two runs. **A subfolder that can't be listed stops its whole turbine,** since it may hold any log's rotations.
 
 The limit is that only the names decide:
 - Logs that are written side by side, but are named like `can1.log` and `can2.log`, are taken for one series. Lines that are added to the older one still land, but if it's deleted or truncated, some may go with no gap, and a half-written line may also land as a fragment.
@@ -65,14 +65,14 @@ A file is known by its inode, its time of birth and a CRC-64 of all that has bee
 - Reading a log adds one record for each complete line that its place moves past, in order, with that line's text, log number and offset, and adds nothing else. The place never stops inside a line. This holds if the file's bytes don't change while they're read. That a file is unpacked rightly, that zero bytes are skipped rightly and that reading goes on to the last line are only tested.
 - Each record that's made for a turbine has that turbine's escaped name, which has no tab or newline. That two names never share a tag is only tested.
 - Finishing a log leaves none of its complete lines unread, as of that look. Any rest becomes one `fragment`, unless the follower has it down as written already, which is only tested. A log that's known as a copy then gets one `copied` gap, and no other log does at that point.
-- An unfinished log that has no file gets a `lost` gap in its turn, with its own number and the offset that it had reached. In a log's turn, the gap that has been noted for it is only struck off by writing it, and a turbine isn't caught up while one is owed. Finding that a log is gone, is a copy or follows a missed one is only tested, and so is the `unreadable` gap.
+- An unfinished log that has no file gets a `lost` gap in its turn, with its own number and the offset that it had reached. In a log's turn, the gap that has been noted for it is only struck off by writing it, and a turbine isn't caught up while one is owed. Finding that a log is gone, is a copy or follows a missed one is only tested, and so are the gaps for files that couldn't be read.
 - The rule for ending a log never ends one that's known to have a writer, and never has a quiet one hold up the next. Finding out about the writer, and acting on the rule, are only tested. A copy or a deleted file is never known to have one.
 - A look at a folder gives no records unless the check for a rotation during that look has passed. That the check catches each rotation is only tested, and so is that a look returns all the records that it made.
 - The records that a look returns go to the archive together with its new place. A commit appends records only after it has saved them with the place. Recovery leaves the archive with what came before the last saved batch, and then that batch once, synced. That the saved place reads back, and survives a crash, is only tested.
 
 **Only tested:** which file holds which log, and so that each line lands once and in order, that losses have gaps, and that gzipping a rotation gives no `missed` gap.
 - Random rotations, compressions and kills are compared with what was written. They go a system call at a time, with and without `gzip -k`, times of birth and late reports from the kernel. Where each log has a line of its own, each gap has to have a cause in what happened to the logs, so false alarms fail too. That check lets any gap pass from one log before a wholly lost one onward, any `lookalike` on a disk with no times of birth, and `missed` after a stalled job or, with late reports, after a `.gz` that a restarted follower saw made is deleted.
-- Generated cases cover copies that turn up late, links, lock files, rings of live names, late writers, late lines in deleted logs, and each way in which an unseen log can leave its folder.
+- Generated cases cover copies that turn up late, links, lock files, rings of live names, late writers, late lines in deleted logs, files that go before they can be read, and each way in which an unseen log can leave its folder.
 - The real `main` meets a kill, a power cut, a failing disk, a rotation and the end of a gzip at each file operation.
 - The built program is killed while real files rotate, and restarted while 30 turbines run the real gzip. It also gathers a year of hourly logs, and files from each packer on the machine. slow/endless_writer.sh, which takes over a minute, has to be run by hand.
 - That another log costs a turbine's own nothing is tested by comparing random runs with and without one. In those runs either one's `.gz` may be half written, and the other log's files may be forbidden or on a failing disk.

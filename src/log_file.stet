@@ -1,9 +1,10 @@
 // One file in a turbine's folder, as it was when the follower last looked.
+import file_details
 import io
 import system { FileTime }
 import ./compression { Format, Unpacker }
 import ./names
-import ./place { FileId, Fingerprint, Tail }
+import ./place { FileId, Fingerprint, Tail, Unread }
 
 // How much is read at a time.
 const chunk_size = 256 << 10
@@ -239,6 +240,18 @@ pub fn LogFile.note_outlived(edit self) -> Duration {
 // Returns none if Linux won't say, as for another user's file, or one that has no name.
 pub fn LogFile.has_writer(self) -> Bool? {
   if @is_deleted { none } else { io.is_open_for_writing(@path) }
+}
+
+// What can be known of it without reading it.
+pub fn LogFile.sighting(self) -> Unread {
+  details = if @is_deleted and @handle is some(handle) {
+    file_details.metadata_of(handle)
+  } else {
+    file_details.metadata(@path, follow: false) else fail @changed()
+  }
+
+  existed_by = @id.born else details.changed.to_nanos()
+  Unread { inode: @id.inode, name: @name, size: details.size, existed_by }
 }
 
 pub fn LogFile.age(self) -> names.Age {

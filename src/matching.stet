@@ -190,7 +190,7 @@ fn Matching.is_known(self, files: [LogFile], at: Size) -> Bool {
 fn Matching.is_past_banner(self, size: Size) -> Bool { size > @tuning.banner_size }
 
 // A rotated file that's named after no active series, as wt.old.log is, may be from any of them.
-fn Matching.may_belong(self, file: LogFile, series: Text?) -> Bool {
+pub fn Matching.may_belong(self, file: LogFile, series: Text?) -> Bool {
   file.series == series or not (file.is_live or @active.has(file.series))
 }
 

@@ -73,6 +73,10 @@ pub fn Generation.doubt(edit self, gap: Gap) { @pending_gap = @pending_gap else 
 // A file that only repeats what's been archived from another. `series` is that of its name.
 pub data Spare { file: FileId, contents: Fingerprint, series: Text? = none }
 
+// A file that has been seen, but not read. `size` is as it's stored, and `existed_by` is no earlier
+// than its birth, in nanoseconds.
+pub data Unread { inode: Int, name: Text, size: Int, existed_by: Int? }
+
 // One turbine's logs, oldest first.
 pub data History {
   logs: List<Generation> = [],
@@ -80,6 +84,8 @@ pub data History {
   // The unreadable files for which a gap has been admitted.
   unreadable: List<FileId> = [],
   last_number: Int = 0,
+  // The files that are owed a gap if they go before they can be read.
+  unread: List<Unread> = [],
 }
 
 pub History is Bytes {

@@ -7,6 +7,7 @@ import ./matching { Matching, Tuning }
 import ./place { Generation, History }
 import ./records { Gap, Origin }
 import ./trail { Trail }
+import ./unread
 
 // A pass stops once it has this many bytes of records, so that the other turbines get a turn.
 const pass_size = 4 << 20
@@ -74,6 +75,8 @@ fn Turbine.read_view(edit self, archive: Archive) -> Progress {
 
   var pass = Pass { tag, linger: @tuning.linger }
   pass.admit_unreadable(edit matching, @folder.files)
+  for name in unread.update(edit matching, @folder.files) { pass.admit_file(name, :lost) }
+
   var spent = List<Int>()
   for number, edit file in @late_files {
     is_spent = pass.read_late_lines(edit matching, edit @folder.files, number, edit file) catch e {
@@ -140,7 +143,11 @@ type Pass { tag: Text, linger: Duration, batch: List<u8> = [] }
 
 fn Pass.is_full(self) -> Bool { @batch.size >= pass_size }
 
-// Such a file has no place among the logs, so its gap has the log number 0.
+// A file that was never read has no place among the logs, so its gap has the log number 0.
+fn Pass.admit_file(edit self, name: Str, gap: Gap) {
+  records.add_gap(edit @batch, Origin { tag: @tag, log: 0, offset: 0 }, gap, name)
+}
+
 fn Pass.admit_unreadable(edit self, edit matching: Matching, files: [LogFile]) {
   admitted = replace(edit matching.history.unreadable, [])
   for file in files {
@@ -153,8 +160,7 @@ fn Pass.admit_unreadable(edit self, edit matching: Matching, files: [LogFile]) {
     if not file.is_unreadable { continue }
     if matching.waiting.has(file.series) and not admitted.has(file.id) { continue }
     matching.history.unreadable.push(file.id)
-    if admitted.has(file.id) { continue }
-    records.add_gap(edit @batch, Origin { tag: @tag, log: 0, offset: 0 }, :unreadable, file.name)
+    if not admitted.has(file.id) { @admit_file(file.name, :unreadable) }
   }
 }
 

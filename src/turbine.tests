@@ -970,7 +970,7 @@ type Meanwhile = grow | rename | look | restart
 type Outcome = allowed | deleted | moved_out | renamed_over | made_again | truncated
 
 // With `is_behind_another`, the file can be read, but waits for an older one that can't.
-test "a file that couldn't be read has one gap if its lines have gone, and otherwise none" (
+test "a file that couldn't be read has one gap if its lines have gone, and none if it stays" (
   was_read_before: Bool,
   is_behind_another: Bool,
   meanwhile: List<Meanwhile>,
@@ -1026,7 +1026,7 @@ test "a file that couldn't be read has one gap if its lines have gone, and other
   var added = follower.settle()
   follower.restart()
   added += follower.settle()
-  has_all = added == if was_read_before { written.trim_prefix("old ") } else { written[..] }
-  expect has_all or outcome is not :allowed
-  expect has_all or added.count("<lost>") == 1
+  expected = if was_read_before { written.trim_prefix("old ") } else { written[..] }
+  if outcome is :allowed { expect added == expected }
+  expect added.starts_with(expected) or added.count("<lost>") == 1
 }
