@@ -53,6 +53,7 @@ These keep lines waiting:
 - A file that gets a live name, and is then deleted, renamed over, hidden or moved out of the folder before a look has found it, has a `missed` gap. One that only just lasts for a look may get a needless one. A rotator's copy that comes and goes unseen only has that gap if it's deleted, and may not within two seconds of another file in its series being moved out or renamed over.
 - A rotated file's own `.gz` may sit beside it, as after `gzip -k`, and only the plain one is read. A short `.gz` gets a `lookalike` gap unless it has both that file's name and its time.
 - A file that can't be read, or waits for one that can't, has a `lost` gap if it leaves the folder or shrinks first, even if a copy of it lands later. That gap has the log number 0, unless the file was known as an unfinished log.
+- A `missed` gap also has the log number 0 if no log of its series could ever be read.
 - On a disk with no times of birth, such a file is taken to be still there if one in its series has its inode, and is no shorter.
 - If a log is in doubt for two reasons at once, it may get only the first one's gap.
 - On a disk with no times of birth, a rotated file that's deleted and made again at once, with the same inode and bytes, may get a needless `missed` gap.

@@ -251,7 +251,8 @@ pub fn LogFile.sighting(self) -> Unread {
   }
 
   existed_by = @id.born else details.changed.to_nanos()
-  Unread { inode: @id.inode, name: @name, size: details.size, existed_by }
+  series: Text? = if @is_live { @series } else { none }
+  Unread { inode: @id.inode, name: @name, size: details.size, existed_by, series }
 }
 
 pub fn LogFile.age(self) -> names.Age {

@@ -54,7 +54,9 @@ pub fn Matching.new(
     history: History { ..history, spares: [] },
     current: List.filled_by(files.size, at => Size(at)).filter(at => files[at].is_current()),
     missing_spares: history.spares,
-    active: Set.of(unfinished.filter_map(log => log.series)),
+    active: Set.of(
+      unfinished.filter_map(log => log.series) + history.unread.filter_map(file => file.series)
+    ),
     tuning,
   }
 

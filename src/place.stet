@@ -73,9 +73,17 @@ pub fn Generation.doubt(edit self, gap: Gap) { @pending_gap = @pending_gap else 
 // A file that only repeats what's been archived from another. `series` is that of its name.
 pub data Spare { file: FileId, contents: Fingerprint, series: Text? = none }
 
-// A file that has been seen, but not read. `size` is as it's stored, and `existed_by` is no earlier
-// than its birth, in nanoseconds.
-pub data Unread { inode: Int, name: Text, size: Int, existed_by: Int? }
+// A file that has been seen, but not read.
+pub data Unread {
+  inode: Int,
+  name: Text,
+  // Its size as it's stored.
+  size: Int,
+  // A time that's no earlier than its birth, in nanoseconds.
+  existed_by: Int?,
+  // The series of the live name that it has had, if any.
+  series: Text? = none,
+}
 
 // One turbine's logs, oldest first.
 pub data History {

@@ -69,11 +69,11 @@ fn Turbine.read_view(edit self, archive: Archive) -> Progress {
   var matching = Matching.new(history, trail, edit @folder.files, @tuning)
   @folder.removals.see_compressed(edit @folder.files, matching.waiting)
   @folder.removals.see_cleared(matching.cleared_since(history))
+  var pass = Pass { tag, linger: @tuning.linger }
   for series in @folder.removals.missed_series(@folder.files, matching.waiting) {
-    matching.history.miss_log_after(history.last_number, series)
+    pass.note_missed_log(edit matching.history, history.last_number, series)
   }
 
-  var pass = Pass { tag, linger: @tuning.linger }
   pass.admit_unreadable(edit matching, @folder.files)
   for name in unread.update(edit matching, @folder.files) { pass.admit_file(name, :lost) }
 
@@ -146,6 +146,16 @@ fn Pass.is_full(self) -> Bool { @batch.size >= pass_size }
 // A file that was never read has no place among the logs, so its gap has the log number 0.
 fn Pass.admit_file(edit self, name: Str, gap: Gap) {
   records.add_gap(edit @batch, Origin { tag: @tag, log: 0, offset: 0 }, gap, name)
+}
+
+// A series that could never be read has no log to bear the gap, and mustn't pass it to another.
+fn Pass.note_missed_log(edit self, edit history: History, after: Int, series: Text) {
+  if history.latest_in(series) is none
+      and history.unread.first_where(file => file.series == series) is some(file) {
+    return @admit_file(file.name, :missed)
+  }
+
+  history.miss_log_after(after, series)
 }
 
 fn Pass.admit_unreadable(edit self, edit matching: Matching, files: [LogFile]) {

@@ -1030,3 +1030,35 @@ test "a file that couldn't be read has one gap if its lines have gone, and none 
   if outcome is :allowed { expect added == expected }
   expect added.starts_with(expected) or added.count("<lost>") == 1
 }
+
+test "a forbidden log that's renamed isn't taken for another's rotation" with FileInfo = Births {} {
+  var follower = following("B\n")
+  append("service.log", "visit\n")
+  file_details.chmod(path("service.log"), 0)
+  expect follower.pass() == ""
+  rename("service.log", "service.log.1")
+  for line in ["a", "b"] {
+    follower.restart()
+    append("wt.log", "{line}\n")
+    expect follower.pass() == line
+  }
+
+  file_details.chmod(path("service.log.1"), 0o644)
+  expect follower.settle() == "visit"
+}
+
+test "a log that's missed among forbidden ones isn't put down to another series"
+    with FileInfo = Births {} {
+  var follower = following("B\n")
+  for _ in 0..2 {
+    append("service.log", "visit\n")
+    file_details.chmod(path("service.log"), 0)
+    _ = follower.pass()
+    delete("service.log")
+    follower.turbine.folder.removals.report(:removed("service.log"))
+  }
+
+  expect follower.settle() == "<missed> <lost>"
+  expect follower.records()
+    .all(record => record.starts_with("T1\t0:") == record.contains("\tgap\t"))
+}

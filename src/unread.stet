@@ -21,7 +21,7 @@ pub fn update(edit matching: Matching, files: [LogFile]) -> List<Text> {
     if not (is_unread or missing.has(file.id.inode)) { continue }
     var now = file.sighting()
     if missing.get(now.inode) is some(before) and may_be_same(before, now, file.id.born) {
-      now.existed_by = before.existed_by
+      (now.existed_by, now.series) = (before.existed_by, before.series else now.series)
       _ = missing.swap_remove(now.inode)
     }
 
