@@ -45,7 +45,8 @@ These keep lines waiting:
 - A deleted log always gets `--linger` to be finished in, even if that's over an hour, or the next log has been rotated already. A line that's begun after it was finished, and never ended, becomes a fragment when the file is let go.
 - A log that's moved out of the folder, hidden or renamed over counts as deleted. One that's deleted after it was finished, or is only known as a copy, isn't read any further.
 - The next log counts as rotated once it has lost its live name or been truncated, or a newer one has begun.
-- A short `.gz` still gets a `lookalike` gap if its log had grown past it before the follower saw it whole.
+- A deleted log's short `.gz` may get a `lookalike` gap if it holds only a banner, or if the log had grown past it before the follower saw it whole.
+- A finished log's deleted file is let go as soon as reading it fails, as it does over NFS. It only has a `lost` gap if it was seen to have more.
 - A series waits for a compressed file that can't be unpacked yet, until that has been quiet for `--linger`. Its deleted logs' late lines wait too, and so does a file under another name that may be a copy of one of its logs.
 - A new log that follows a hole in the rotated files' numbers waits for up to `--linger`, since a rotation may be under way. If the hole is still there, it gets a `missed` gap.
 - A file that's made and removed between two looks has no `missed` gap if it was gzipped to its own name plus `.gz`, and the follower gets to see that file. With another name, or a format that can't be read, it has one.

@@ -23,6 +23,35 @@ pub Births is FileInfo {
   forward take_cause, forget_causes, are_new_files_private
 }
 
+// By inode, how many more reads of each bad file will work.
+pub data BadDisk { reads_left: Map<Int, Int> }
+
+pub BadDisk is Disk {
+  fn read_at(edit self, f: system.OpenFile, at: Int, edit into: [u8]) -> Disk.read_at {
+    if Disk.stat_file(f) is :ok(stat) and edit @reads_left.get(stat.inode) is some(left) {
+      if left == 0 { return :failed(:other) }
+      left -= 1
+    }
+
+    Disk.read_at(f, at, edit into)
+  }
+
+  forward open, open_like, open_to_change, open_above, save_target, draft, draft_in_turn, draft_like
+  forward create_to_replace, publish, copy_range, read_at_yielding, write_at, sync, sync_yielding
+
+  forward resize,
+    reserve,
+    truncate_and_reopen,
+    size,
+    stat_file,
+    lock,
+    is_locked,
+    sync_parent,
+    unlink
+
+  forward keep_open, free_space, close, real_path
+}
+
 pub fn path(name: Str) -> Path {
   folder: Path = "farm/T1"
   folder.inside(name) else panic("a test's names are valid")

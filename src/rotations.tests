@@ -7,7 +7,7 @@ import system { FakeDisk, FakeLog }
 import tasks
 import ./archive { Archive }
 import ./controller {
-  Births, append, copy_time, delete, link, path, rename, summarize, symlink, truncate,
+  BadDisk, Births, append, copy_time, delete, link, path, rename, summarize, symlink, truncate,
 }
 import ./matching { Tuning }
 import ./records { Gap }
@@ -286,35 +286,6 @@ fn Trouble.victims(self, live: Str) -> List<io.Entry> {
     suffix = entry.name.strip_prefix(live) else return false
     @hits[if suffix == "" { 0 } else if suffix == ".1" or suffix == ".1.gz" { 1 } else { 2 }]
   })
-}
-
-// By inode, how many more reads of each bad file will work.
-type BadDisk { reads_left: Map<Int, Int> }
-
-BadDisk is Disk {
-  fn read_at(edit self, f: system.OpenFile, at: Int, edit into: [u8]) -> Disk.read_at {
-    if Disk.stat_file(f) is :ok(stat) and edit @reads_left.get(stat.inode) is some(left) {
-      if left == 0 { return :failed(:other) }
-      left -= 1
-    }
-
-    Disk.read_at(f, at, edit into)
-  }
-
-  forward open, open_like, open_to_change, open_above, save_target, draft, draft_in_turn, draft_like
-  forward create_to_replace, publish, copy_range, read_at_yielding, write_at, sync, sync_yielding
-
-  forward resize,
-    reserve,
-    truncate_and_reopen,
-    size,
-    stat_file,
-    lock,
-    is_locked,
-    sync_parent,
-    unlink
-
-  forward keep_open, free_space, close, real_path
 }
 
 // Returns none if the whole turbine fails. The controller's own calls aren't hindered.

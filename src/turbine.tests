@@ -4,8 +4,8 @@ import io
 import system { FakeDisk, FakeLog }
 import tasks
 import ./controller {
-  Births, append, compress, compress_and_keep, delete, duplicate, link, path, rename, summarize,
-  truncate,
+  BadDisk, Births, append, compress, compress_and_keep, delete, duplicate, link, path, rename,
+  summarize, truncate,
 }
 
 with Fs, Disk, FileInfo, FileControl = FakeDisk.new(), Log = FakeLog.new()
@@ -1061,4 +1061,15 @@ test "a log that's missed among forbidden ones isn't put down to another series"
   expect follower.settle() == "<missed> <lost>"
   expect follower.records()
     .all(record => record.starts_with("T1\t0:") == record.contains("\tgap\t"))
+}
+
+test "a finished log's deleted file that fails is let go, with a gap if it was seen to have more"
+    with FileInfo = Births {} {
+  var (follower, writer) = following_deleted("B\na\n")
+  writer.add("late\n")
+  append("wt.log", "c\n")
+  (reads, expected) = each((0, "c"), (3, "<lost> c"))
+  var disk = BadDisk { reads_left: Map.of_pairs([(writer.stat().inode, reads)]) }
+  with Disk = edit disk { expect follower.settle() == expected }
+  expect follower.turbine.late_files.is_empty()
 }
