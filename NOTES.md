@@ -1,23 +1,11 @@
 # Notes
 
 ## Open questions
-These can lose lines with no gap:
-- Should every restart be a gap? Today it isn't, so the two losses in the first of the other rules leave no trace. The alternative is many gaps where nothing was lost.
-- Is the head start below worth its risk? It spares a needless `missed` gap at some restarts during a rotation, and can hide the loss of a rotator's copy.
-
-These can land lines twice, or out of order:
-- Do any controllers rotate by adding the log to one growing file (`cat wt.log >> wt.log.old`), or by cutting lines off its start? Today such lines land again, near a gap, since files are only compared from their first byte. Matching in the middle of a file could drop lines that really repeat.
-- Is 64 KB the right default for `--banner-bytes`? A shorter backup that's found after its log was rotated lands again with no gap, since it could be another log. The real banner's size would end that.
-- Do any controllers go round a ring of live names? A file that was reused before the follower first saw it may land too early. Trusting times alone would mend that, and put a log with a late writer too late.
-
-These keep lines waiting:
 - Should a log wait for an unreadable file whose rotated name matches no log, such as `alarm.log.1` with no `alarm.log`? It may be any log's rotation, so today each series waits for it from its next rotation on, and a new or short log waits from the start of a run. The alternative is not to wait, and to have lines land out of order if it was one.
-- Should a new log wait for a renamed one that's never quiet? Today it waits for ever, to keep the order, and `--once` gives up. The alternative is a limit, after which lines land out of order.
-- Should the lines before the damage in a `.gz` be saved? Today none of that file lands, and it has an `unreadable` gap. They'd have no checksum to vouch for them.
 
 ## Rules that must always hold
 1. Every complete line that the follower can still find lands in the archive, byte for byte, under its turbine's name.
-2. No line lands twice, whichever way its log is rotated.
+2. No line lands twice, whichever way its log is rotated, short of the two ways that README.md names.
 3. A log's lines land in the order in which they were written, and so do the logs of a series, apart from late lines.
 4. If there's any sign that lines may be gone for good, the archive says so. What's written to a deleted log past the limit in README.md is the one exception.
 5. Half a line is never passed off as a whole one.
@@ -30,10 +18,11 @@ These keep lines waiting:
 
 ## Other rules
 - A restart isn't admitted as a gap, though two kinds of loss leave no trace if the follower doesn't see them happen. One is a log that's truncated with no copy kept, when it had only been seen with its banner. The other is a log that's created and deleted whole, while the log before it survives and the files' numbers have no hole.
-- While two files of a series are being written, the older one goes first. The newer one only waits until the old one has been quiet for `--linger`, and for at most twice that if the old one still has a live name. Later lines in the old file still land, as they arrive. Another series doesn't wait for it.
+- While two files of a series are being written, the older one goes first. The newer one only waits until the old one has been quiet for `--linger`, and for at most twice that if the old one still has a live name. If the old one was renamed and is never quiet, the newer one waits for ever, and `--once` gives up. Later lines in the old file still land, as they arrive. Another series doesn't wait for it.
 - Two files with more than `--banner-bytes` in common at their start are one log. Below that, inodes, births and names decide. So a short live log that's replaced by a copy of itself, or that loses its end in a power cut, counts as a new log and is archived again. So may a short backup that the follower only finds once its log has been rotated.
 - A copy of a live log that has another live name, and has lines of its own added, is a log of its own, and all of it lands.
 - On a disk with no times of birth, a live file that has a deleted log's inode and starts with all that it held is taken for that log renamed, with a `lookalike` gap if it's short.
+- None of a damaged `.gz` lands, not even the lines before the damage.
 - The first run archives all the rotated files that are there already.
 - Files that are new to the follower are put in order by their times, their names and their births, any two of which outvote the third. So if a controller goes round a ring of live names and truncates each in turn, a file that was reused before the follower first saw it may land too early.
 - Records are committed every half second.
@@ -43,6 +32,7 @@ These keep lines waiting:
 - If a rotation splits a line between two files, the first part is a fragment, and the second is the new log's first line.
 - Where Linux won't say whether a file has a writer, as for a deleted file, another user's or one on NFS, it's finished once a newer log in its series has begun and it has been quiet for `--linger`.
 - A deleted log always gets `--linger` to be finished in, even if that's over an hour, or the next log has been rotated already. A line that's begun after it was finished, and never ended, becomes a fragment when the file is let go.
+- If the follower stops before a deleted log is finished, that log gets a `lost` or `copied` gap at the next start.
 - A log that's moved out of the folder, hidden or renamed over counts as deleted. One that's deleted after it was finished, or is only known as a copy, isn't read any further.
 - The next log counts as rotated once it has lost its live name or been truncated, or a newer one has begun.
 - A deleted log's short `.gz` may get a `lookalike` gap if it holds only a banner, or if the log had grown past it before the follower saw it whole.
